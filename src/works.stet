@@ -1,0 +1,105 @@
+// What the registry says about works, and what in it a person has to look at.
+import graph
+import ./licenses { WorkId }
+import ./shares { Fraction, Ownership }
+
+pub type Kind = original | arrangement | medley
+
+pub data Work {
+  title: Text,
+  other_titles: List<Text>,
+  kind: Kind,
+  sources: List<WorkId>,  // The works that it's directly made from.
+  ownership: Ownership,
+}
+
+// A work that's in neither Map isn't in the registry. `unreadable` says what's wrong with a record.
+pub data Catalog { works: Map<WorkId, Work> = Map(), unreadable: Map<WorkId, Text> = Map() }
+
+pub fn Catalog.sources(self, id: WorkId) -> List<WorkId> {
+  if @works.get(id) is some(work) { work.sources } else { [] }
+}
+
+// Returns the song and every work inside it, each once, nearest first.
+pub fn Catalog.contents(self, song: WorkId) -> List<WorkId> {
+  claim result.has(song) and is_complete(self, result)
+
+  graph.reachable([song], id => @sources(id)).keys()
+}
+
+// Whether these works include all that any of them is made from.
+pub spec fn is_complete(catalog: Catalog, ids: [WorkId]) -> Bool {
+  every id in ids {
+    if catalog.works.get(id) is some(work) {
+      every source in work.sources { ids.has(source) }
+    }
+  }
+}
+
+// Whether each of these works is directly made from the next one.
+pub spec fn is_lineage(catalog: Catalog, line: [WorkId]) -> Bool {
+  every at in 1..line.size {
+    catalog.works.get(line[at - 1]) is some(work) and work.sources.has(line[at])
+  }
+}
+
+// No original is missed, however many medleys and arrangements lie between it and the song.
+pub proof fn reaches_every_original(catalog: Catalog, ids: [WorkId], line: [WorkId]) {
+  require is_complete(catalog, ids), is_lineage(catalog, line), line.size > 0, ids.has(line[0])
+  claim ids.has(line[line.size - 1])
+
+  if line.size > 1 { reaches_every_original(catalog, ids, line[..line.size - 1]) }
+}
+
+// Why no license can clear a work until a person has looked at it.
+pub type Flaw =
+  | missing
+  | unreadable(Text)
+  | overclaimed(Fraction)
+  | underclaimed(Fraction)
+  | no_originals
+  | circular
+
+pub data Problem { work: WorkId, flaw: Flaw }
+
+pub spec fn is_sound(catalog: Catalog, id: WorkId) -> Bool {
+  catalog.works.get(id) is some(work)
+    and work.ownership.shares.sum(share => share.parts) == work.ownership.whole
+    and (work.kind == :original or work.sources.size > 0)
+}
+
+fn Catalog.flaw(self, id: WorkId) -> Flaw? {
+  claim (result is none) == is_sound(self, id)
+
+  work = @works.get(id) else {
+    return if @unreadable.get(id) is some(reason) { :unreadable(reason) } else { :missing }
+  }
+
+  ownership = work.ownership
+  total = ownership.fraction(ownership.claimed)
+  if ownership.claimed > ownership.whole { return :overclaimed(total) }
+  if ownership.claimed < ownership.whole { return :underclaimed(total) }
+  if work.kind != :original and work.sources.is_empty() { return :no_originals }
+  none
+}
+
+// Returns one of these works that's made from itself, and so never leads back to an original.
+pub fn Catalog.circular_work(self, ids: [WorkId]) -> WorkId? {
+  edges = ids.flat_map(id => @sources(id).map(source => (id, source)))
+  :cycle(cycle) = graph.dependency_order(ids, edges) else return none
+  cycle[0]
+}
+
+// Returns what's wrong with a song's contents.
+pub fn Catalog.problems(self, ids: [WorkId]) -> List<Problem> {
+  claim result.is_empty()
+    == (@circular_work(ids) is none and every id in ids { is_sound(self, id) })
+
+  var problems = List<Problem>()
+  for id in ids {
+    if @flaw(id) is some(flaw) { problems.push(Problem { work: id, flaw }) }
+  }
+
+  if @circular_work(ids) is some(id) { problems.push(Problem { work: id, flaw: :circular }) }
+  problems
+}
