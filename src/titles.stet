@@ -1,0 +1,92 @@
+// Decides which registered work a planned song is. It never guesses.
+import json { Json }
+import unicode
+import ./licenses { WorkId }
+import ./works { Catalog }
+
+// A result of searching the registry.
+pub data Listing {
+  id: WorkId,
+  title: Text,
+  other_titles: List<Text> = [],
+  writers: List<Text> = [],
+}
+
+pub Listing is Json
+
+pub type Match = work(WorkId) | doubt(Doubt)
+
+pub type Doubt =
+  | ambiguous(List<Listing>)
+  | not_found(List<Listing>)   // It holds what the search found instead.
+  | wrong_title(WorkId, Text)  // The list gives the id of a work that has this other title.
+
+// Two titles are the same if they differ only in case, in the length of their spaces, or in how
+// their letters are encoded, as with full-width letters or Hangul that's split into jamo.
+fn exact_key(title: Str) -> Text {
+  unicode.words(unicode.name_key(unicode.nfkc(title))).join(" ")
+}
+
+// Two titles could be confused if they also differ in spacing, punctuation or a part in brackets.
+fn loose_key(title: Str) -> Text {
+  var key = "", depth = 0
+  for character in exact_key(title).chars {
+    if character is '(' | '[' {
+      depth += 1
+    } else if character is ')' | ']' and depth > 0 {
+      depth -= 1
+    } else if depth == 0 and (unicode.is_letter(character) or unicode.is_digit(character)) {
+      key.push_char(character)
+    }
+  }
+
+  key
+}
+
+fn is_titled(title: Str, main_title: Str, other_titles: [Text]) -> Bool {
+  key = exact_key(title)
+  exact_key(main_title) == key or other_titles.any(other => exact_key(other) == key)
+}
+
+fn Listing.could_be(self, title: Str) -> Bool {
+  key = loose_key(title)
+  loose_key(@title) == key or @other_titles.any(other => loose_key(other) == key)
+}
+
+// Picks a work only if it has the title, and no other work could be confused with it.
+pub fn match_title(title: Str, listings: [Listing]) -> Match {
+  claim if result is :work(id) {
+    listings.any(
+      listing => listing.id == id and is_titled(title, listing.title, listing.other_titles)
+    )
+      and every listing in listings {
+        if listing.could_be(title) { listing.id == id }
+      }
+  }
+
+  // Two works that have the very title that was planned are never told apart by a guess.
+  claim every a in listings {
+    every b in listings {
+      if a.id != b.id and a.title == title and b.title == title { result is :doubt(:ambiguous(_)) }
+    }
+  }
+
+  candidates = listings.filter(listing => listing.could_be(title))
+  if candidates.any(candidate => candidate.id != candidates[0].id) {
+    return :doubt(:ambiguous(candidates))
+  }
+
+  chosen = candidates.first_where(listing => is_titled(title, listing.title, listing.other_titles))
+    else return :doubt(:not_found(listings))
+  :work(chosen.id)
+}
+
+// A person has chosen the work by its id. It still has to have the title, or a slip in typing the
+// id would check another song. If the catalog lacks the work, that's reported as one of its flaws.
+pub fn match_id(title: Str, id: WorkId, catalog: Catalog) -> Match {
+  if catalog.works.get(id) is some(work) and not is_titled(title, work.title, work.other_titles) {
+    return :doubt(:wrong_title(id, work.title))
+  }
+
+  :work(id)
+}
