@@ -1,5 +1,6 @@
-// Short ways for tests to write works.
-import ./licenses { WorkId }
+// Short ways for tests to write works and licenses.
+import ./countries { Country }
+import ./licenses { License, Need, Period, Use, WorkId, last_day }
 import ./shares { Fraction, Owner, OwnerId, Ownership, Stake }
 import ./works { Catalog, Kind, Work }
 
@@ -21,4 +22,22 @@ fn stake(text: Str) -> Stake {
 
 pub fn catalog_of(works: [(Str, Work)]) -> Catalog {
   Catalog { works: Map.of(works, ((id, entry)) => (WorkId(id), entry)) }
+}
+
+pub fn country(code: Str) -> Country { Country.read(code) else panic("the test gives a country") }
+
+// A license for all of an owner's works, everywhere, from day 0 on.
+pub fn blanket(owner: Str, permits: [Use]) -> License {
+  License {
+    owner: OwnerId(owner),
+    repertoire: :everything,
+    permits,
+    territory: :world_except([]),
+    period: Period { first: 0, last: last_day },
+  }
+}
+
+// A need for days 10 to 20.
+pub fn need_of(use: Use, code: Str) -> Need {
+  Need { use, country: country(code), period: Period { first: 10, last: 20 } }
 }
