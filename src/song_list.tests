@@ -1,0 +1,28 @@
+test "a list saved by a spreadsheet is read in order" {
+  saved =
+    "\u{feff}Singer,Title,Work ID,,\r\nMina, 봄날 ,,,\r\n,,,,\r\nYuri,\"Rain, Again\", W7 ,,\r\n"
+  expect parse(saved)
+    == [Song { title: "봄날", work_id: none }, Song { title: "Rain, Again", work_id: WorkId("W7") }]
+}
+
+test "a list can have only titles, and a song can be sung twice" {
+  expect parse("title\nRain\n\nRain").map(song => song.title) == ["Rain", "Rain"]
+}
+
+test "a list with a mistake is refused, so that no song is left out unnoticed" {
+  expect parse("Rain\nSnow\n") fails Mistake.no_title_column
+  expect parse("") fails Mistake.no_title_column
+  expect parse("title\n") fails Mistake.no_songs
+  expect parse("title,work_id\nRain,\n,W7\n") fails Mistake.no_title(3)
+  expect parse("title\nRain, Again\n") fails csv.ParseError { line: 2, .. }
+  expect parse("title,Title\nRain,Snow\n") fails csv.ParseError { line: 1, .. }
+  expect parse([0xba, 0xbd, 0xb3, 0xaf]) fails Mistake.not_utf8  // 봄날 in EUC-KR
+}
+
+test "a damaged list is read or refused, with no panic" (position: u8, new_byte: u8?) {
+  var saved = copy "title,work_id\n\"봄, 날\",W1\nRain,\n".bytes
+  at = Int(position) % saved.size
+  if new_byte is some(byte) { saved[at] = byte } else { saved.truncate(at) }
+  songs = parse(saved) catch _ { return }
+  expect songs.all(song => not song.title.is_empty())
+}
