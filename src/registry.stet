@@ -1,0 +1,94 @@
+// The rights registry, which knows the works and their owners. It's public, so it takes no token.
+import error
+import json { Json }
+import tasks
+import unicode
+import web
+import ./licenses { WorkId }
+import ./servers
+import ./shares { Ownership, Stake }
+import ./titles { Listing }
+import ./works { Catalog, Kind, Work }
+
+pub type Registry { api: web.Client }
+
+pub fn at(url: Url) -> Registry {
+  Registry { api: servers.with_retries(web.Client { site: web.site(url) }) }
+}
+
+data SearchPage is Json { works: List<Listing>, next: Text? }
+
+// Reads every page, since a second work with the title may be on the last one.
+pub fn Registry.search(self, title: Str) -> List<Listing> {
+  found = servers.all_pages("/works?title={unicode.nfc(title)}", address => {
+    page = @api.get_json<SearchPage>(address)
+    (page.works, page.next)
+  })
+
+  var seen = Set<Listing>()
+  seen.extend(found)
+  seen.keys()
+}
+
+// `contains` has no default, so that a record which omits it isn't taken to contain nothing.
+data WorkRecord is Json {
+  id: WorkId,
+  title: Text,
+  other_titles: List<Text> = [],
+  kind: Kind,
+  contains: List<WorkId>,
+  shares: List<Stake>,
+}
+
+type Lookup = found(Work) | missing | unreadable(Text)
+
+// A bad record holds up only the songs that need it. A server that fails stops the whole check.
+fn Registry.look_up(self, id: WorkId) -> Lookup {
+  body = @api.get_json<json.RawJson>(
+    "/works/{web.path_safe(Str(id))}"
+  ) catch error.Error { cause: :missing, .. } {
+    return :missing
+  }
+
+  record = json.decode_strict<WorkRecord>(body.text(), ignores_unknown_names: true) catch e {
+    return :unreadable("{e}")
+  }
+
+  if record.id != id { return :unreadable("the registry answered with {record.id}") }
+  ownership = Ownership.of(record.shares)
+    else return :unreadable("its shares are too large or too fine to add exactly")
+  :found(Work {
+    title: record.title,
+    other_titles: record.other_titles,
+    kind: record.kind,
+    sources: record.contains,
+    ownership,
+  })
+}
+
+// Fetches these works and all that they're made from, each once.
+pub fn Registry.catalog(self, songs: [WorkId]) -> Catalog {
+  var catalog = Catalog {}, seen = Set.of(songs)
+  var wanted = seen.keys()
+  while not wanted.is_empty() {
+    lookups = tasks.map(wanted, max_tasks: servers.calls_at_once, id => @look_up(id))
+    var sources = List<WorkId>()
+    for at, id in wanted {
+      match lookups[at] {
+        :found(work) => {
+          for source in work.sources {
+            if seen.add(source) { sources.push(source) }
+          }
+
+          catalog.works[id] = work
+        }
+        :unreadable(reason) => catalog.unreadable[id] = reason
+        :missing => {}
+      }
+    }
+
+    wanted = sources
+  }
+
+  catalog
+}

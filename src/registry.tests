@@ -1,0 +1,82 @@
+import ./samples { ids }
+
+fn registry() -> Registry { at("https://registry.example") }
+
+fn serving(bodies: [(Str, Text)]) -> web.FakeHttp {
+  web.FakeHttp {
+    by_url: Map.of(
+      bodies,
+      ((path, body)) => ("https://registry.example{path}", web.reply(200, body)),
+    ),
+  }
+}
+
+fn record(id: Str, contains: Str = "") -> Text {
+  """
+    \{"id": "{id}", "title": "Rain", "kind": "medley", "contains": {json.encode(ids(contains))},
+     "year": 2020, "shares": [\{"owner": \{"id": "ann", "name": "Ann"\}, "share": "1/1"\}]\}
+    """
+}
+
+test "a search reads every page, and drops repeats"
+    with Http = serving([
+      ("/works?title=A%26B", `{"works": [{"id": "1", "title": "A&B"}], "next": "x y"}`),
+      ("/works?title=A%26B&after=x%20y", `{"works": [], "next": "z"}`),
+      (
+        "/works?title=A%26B&after=z",
+        `{"works": [{"id": "1", "title": "A&B"}, {"id": "2", "title": "A&B"}]}`,
+      ),
+    ]) {
+  expect registry().search("A&B").map(listing => listing.id) == ids("1 2")
+}
+
+test "a search fails if a page is lost or comes around again" {
+  first = web.reply(200, `{"works": [{"id": "1", "title": "Rain"}], "next": "2"}`)
+  with Http = web.FakeHttp {
+    replies: [first, each(first, web.reply(404), web.reply(200, "\{\}"))],
+  } {
+    expect registry().search("Rain") fails error.Error { .. }
+  }
+}
+
+test "each work inside a song is fetched once, even in a circle"
+    with Http = serving([
+      ("/works/song", record("song", "a b")),
+      ("/works/a", record("a", "b lost")),
+      ("/works/b", record("b", "song")),
+    ]) {
+  catalog = registry().catalog(ids("song song"))
+  expect catalog.works.keys() == ids("song a b") and catalog.unreadable.is_empty()
+  expect Http.sent.size == 4
+}
+
+test "a bad record is set aside, with the reason" {
+  (good, bad, reason) = each(
+    (`"1/1"`, `"all"`, "must be a share"),
+    (`"1/1"`, `1`, "shares[0].share"),
+    (`"contains": [],`, "", "contains"),
+    (`"contains": []`, `"contains": null`, "contains"),
+    (`"medley"`, `"sample"`, "kind"),
+    (`"song"`, `"other"`, "answered with other"),
+    (
+      `"1/1"}`,
+      `"1/4294967311"}, {"owner": {"id": "bo", "name": "Bo"}, "share": "1/4294967357"}`,
+      "too fine",
+    ),
+  )
+  with Http = serving([("/works/song", record("song").replace(good, bad))]) {
+    catalog = registry().catalog(ids("song"))
+    expect catalog.works.is_empty() and catalog.unreadable[WorkId("song")].contains(reason)
+  }
+}
+
+test "a registry that fails isn't taken to lack the work" {
+  with Http = web.FakeHttp { replies: [each(web.reply(403), web.reply(200, `{"id": "so`))] } {
+    expect registry().catalog(ids("song")) fails error.Error { .. }
+  }
+}
+
+test "an id can't lead to another address" with Http = serving([]) {
+  expect registry().catalog(ids(".. a/../b")) == Catalog {}
+  expect Http.sent.size == 2
+}
