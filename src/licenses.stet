@@ -1,4 +1,5 @@
 // The agency's licenses, and the days on which they allow a use.
+import json { Json }
 import time
 import ./countries { Country }
 import ./shares { OwnerId }
@@ -7,6 +8,7 @@ pub type WorkId = distinct Text
 
 // Streaming a song live, keeping its recording online, and offering that as a download or release.
 pub type Use = stream | keep | offer
+pub Use is Json
 
 pub type Day = time.DayNumber
 
@@ -14,10 +16,19 @@ pub type Day = time.DayNumber
 pub const last_day: Day = 2_932_896
 
 // Both ends are included.
-pub data Period { first: Day, last: Day } where first <= last, "ends before it begins"
+pub data Period { first: Day, last: Day } where first <= last
+
+// With no `until`, the period has no end. Returns none if it would end before it begins.
+pub fn Period.of(from: time.Date, until: time.Date?) -> Period? {
+  first = from.day_number()
+  last = until?.day_number() else last_day
+  if first <= last { Period { first, last } } else { none }
+}
 
 pub type Repertoire = everything | only(List<WorkId>)
 pub type Territory = only(List<Country>) | world_except(List<Country>)
+pub Repertoire is Json
+pub Territory is Json
 
 // A license covers all of its owner's share in each work of its repertoire.
 pub data License {

@@ -1,7 +1,7 @@
 // What the registry says about works, and what in it a person has to look at.
 import graph
 import ./licenses { WorkId }
-import ./shares { Fraction, Ownership }
+import ./shares { Fraction, OwnerId, Ownership }
 
 pub type Kind = original | arrangement | medley
 
@@ -18,6 +18,15 @@ pub data Catalog { works: Map<WorkId, Work> = Map(), unreadable: Map<WorkId, Tex
 
 pub fn Catalog.sources(self, id: WorkId) -> List<WorkId> {
   if @works.get(id) is some(work) { work.sources } else { [] }
+}
+
+pub fn Catalog.owners(self) -> List<OwnerId> {
+  var owners = Set<OwnerId>()
+  for _, work in @works {
+    for share in work.ownership.shares { owners.add(share.owner.id) }
+  }
+
+  owners.keys()
 }
 
 // Returns the song and every work inside it, each once, nearest first.

@@ -1,0 +1,58 @@
+// The agency's own server, which has the licenses that it holds.
+import error
+import json { Json }
+import tasks
+import time
+import web
+import ./licenses { License, Period, Repertoire, Territory, Use }
+import ./servers
+import ./shares { OwnerId }
+
+pub type Agency { api: web.Client }
+
+pub fn from_env() -> Agency {
+  Agency { api: servers.with_retries(web.from_env(url: "LICENSES_URL", bearer: "LICENSES_TOKEN")) }
+}
+
+data LicensePage is Json { licenses: List<LicenseRecord>, next: Text? }
+
+// No field has a default, since a default would be a permission that nobody gave.
+data LicenseRecord {
+  id: Text,
+  owner: OwnerId,
+  works: Repertoire,
+  permits: List<Use>,
+  countries: Territory,
+  from: time.Date,
+  until: time.Date??,  // It's null if the license has no end, and mustn't be left out.
+}
+
+LicenseRecord is Json { permits as "uses" }
+
+fn LicenseRecord.license(self) -> License {
+  until = @until else fail error.other("license {@id} doesn't say when it ends")
+  period = Period.of(@from, until) else fail error.other("license {@id} ends before it begins")
+  License { owner: @owner, repertoire: @works, permits: @permits, territory: @countries, period }
+}
+
+fn Agency.licenses_from(self, owner: OwnerId) -> List<License> {
+  records = servers.all_pages("/licenses?owner={Str(owner)}", address => {
+    body = @api.get_json<json.RawJson>(address)
+
+    // An unknown field is refused, because it might restrict the license or revoke it.
+    page = json.decode_strict<LicensePage>(body.text()) catch e {
+      fail error.other("a license from {Str(owner)} can't be read: {e.path}: {e.reason}")
+    }
+
+    (page.licenses, page.next)
+  })
+
+  records.map(record => record.license())
+}
+
+pub fn Agency.licenses(self, owners: [OwnerId]) -> Map<OwnerId, List<License>> {
+  held = tasks.map(owners, max_tasks: servers.calls_at_once, owner => @licenses_from(owner))
+  var by_owner = Map<OwnerId, List<License>>()
+  for at, owner in owners { by_owner[owner] = held[at] }
+  by_owner
+}
