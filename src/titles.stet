@@ -16,6 +16,10 @@ pub Listing is Json
 
 pub type Match = work(WorkId) | doubt(Doubt)
 
+pub fn Match.work_id(self) -> WorkId? {
+  if self is :work(id) { id } else { none }
+}
+
 pub type Doubt =
   | ambiguous(List<Listing>)
   | not_found(List<Listing>)   // It holds what the search found instead.
