@@ -23,11 +23,11 @@ import ./works { Catalog }
 // LICENSES_TOKEN first.
 data Options {
   list: cli.File,
-  date: time.Date,                     // the day of the show, as in 2027-02-14
-  countries: Text,                     // where the audience is, as in KR,JP,US
+  date: time.Date,  // the day of the show, as in 2027-02-14
+  countries: Text,  // where the audience is, as in KR,JP,US
   wanted: Text = "stream,keep,offer",  // the uses to check
-  keep_until: time.Date?,              // the last day that the recording stays online, if any
-  offer_until: time.Date?,             // the last day that the recording is offered, if any
+  keep_until: time.Date?,  // the last day the recording stays online (no end by default)
+  offer_until: time.Date?,  // the last day the recording is offered (no end by default)
 }
 
 Options is cli.Cli {
