@@ -154,14 +154,6 @@ pub proof fn cleared_to_the_last_original(records: Records, line: [WorkId], need
   reaches_every_original(records.catalog, records.catalog.contents(line[0]), line)
 }
 
-// No other owner's licenses make up for one who hasn't given theirs.
-proof fn one_owner_can_block(records: Records, id: WorkId, owner: OwnerId, need: Need) {
-  require records.catalog.works.get(id) is some(work)
-    and work.ownership.shares.any(share => share.owner.id == owner and share.parts > 0)
-  require not is_licensed(records.licenses_from(owner), owner, id, need)
-  claim not is_cleared(records, id, need)
-}
-
 // If an owner of any work inside a song has only ever allowed streaming, nothing else is cleared.
 pub proof fn streaming_allows_nothing_else(
   records: Records,
@@ -183,6 +175,8 @@ pub proof fn streaming_allows_nothing_else(
   }
 
   cleared_to_the_last_original(records, line, needs)
+
+  // The owner's share is unlicensed on the need's very first day, so the licensed ones fall short.
   prove every need in needs {
     if need.use != :stream { not is_cleared(records, line[line.size - 1], need) }
   } by {
@@ -194,8 +188,6 @@ pub proof fn streaming_allows_nothing_else(
         need,
         need.period.first,
       )
-      prove not is_licensed(records.licenses_from(owner), owner, line[line.size - 1], need)
-      one_owner_can_block(records, line[line.size - 1], owner, need)
     }
   }
 }

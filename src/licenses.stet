@@ -105,6 +105,8 @@ pub fn first_gap(licenses: [License], owner: OwnerId, work: WorkId, need: Need) 
   var day = need.period.first
   loop {
     invariant need.period.first <= day <= need.period.last
+
+    // Each step skips only days that the license it found covers.
     invariant every earlier in need.period.first..day {
       is_allowed_on(licenses, owner, work, need, earlier)
     }
