@@ -1,15 +1,28 @@
 # Notes
 
 ## Open questions
-- **Which servers?** The spec names no registry and no license server, so the program defines a small JSON API for each. A real registry will need an adapter.
+- **Which servers?** The spec names no registry and no license server, so the program defines a small JSON API for each, in API.md. A real registry will need an adapter.
 - **What does "offered" mean?** It's taken as a third use, beside streaming and keeping: offering the recording as a download or a release. No use implies another.
 - **What about works in the public domain?** The spec clears only licensed shares, so a work with no owners goes to a person. To clear one, the registry can list an owner such as "Public domain", and the agency can record a license from it for the countries where that's true.
 - **Whose calendar?** Dates are compared as they're written, with no time zones. A show that runs past midnight, or falls on another date abroad, needs a run for each date.
+- **Can shares differ by country, or a license cover part of a share?** Both are taken not to happen. A license covers all that the registry says its owner has today.
 
 ## Rules that must always hold
 1. A song is cleared only when licensed shares total exactly the whole, for it and for every work that it contains, however deep.
 2. Permission to stream is never taken as permission to keep the recording. A license counts only for the owner, works, uses, countries and days that it names.
 3. A title that could mean more than one work always goes to a person.
 4. A work whose shares total more than the whole always goes to a person, even if the licensed ones total exactly the whole.
-5. Every owner who stands between us and a clearance is on the list to ask, and nobody is asked for what they've already given.
+5. Every owner who stands between us and a clearance is on the list to ask, and nobody is listed for a use and a country that they've fully licensed.
 6. A server that fails, or answers only in part, never gets a song cleared.
+
+## Other rules that a user would notice
+- Shares are never rounded. Three shares of 33.33% leave an owner missing, and the song goes to a person.
+- A medley or an arrangement needs its own shares to total the whole, as well as its originals'.
+- A song also goes to a person if a work in it is missing from the registry, is made from itself, is a medley or an arrangement of nothing, or has a record that can't be used. That includes shares too large or too fine to add in 64 bits. The other songs are still checked.
+- Titles match whatever their case, the length of their spaces or their Unicode form, and a work's other titles count too.
+- A title is ambiguous if another work's differs from it only in spacing, punctuation or a part in brackets. A work whose title is only close is never picked.
+- A `work_id` goes to a person if that work doesn't have the title beside it.
+- Licenses from one owner join up, as renewals do, if no day is left between them.
+- The owners of a song that's under review are listed to ask meanwhile, except for an overclaimed work, or a song that isn't identified. An owner of 0% is never asked.
+- A license that can't be fully understood stops the run, as a failed server does.
+- A list with no songs, or a row with no title, is refused. Blank rows are skipped, and songs are numbered without them.
