@@ -1,7 +1,7 @@
 // These tests run the real main against fakes of the two servers, on a simulated network.
 import server/scenarios {
-  Behavior, CommandResult, FakeResponse, PeerRequest, Peers, peer_address, run_command, set_peer,
-  set_peer_behavior, start_command, write_file,
+  Behavior, CommandResult, FakeResponse, PeerRequest, Peers, checkpoint, peer_address, run_command,
+  set_peer, set_peer_behavior, start_command, write_file,
 }
 
 with scenarios
@@ -168,6 +168,16 @@ test "if either server is down or talks nonsense, there's no report" {
     set_peer_behavior(peer, behavior)
     result = run_command(check_all)
     expect result.exit_code == 3 and result.stdout == "" and result.stderr.contains("{name} failed")
+  })
+}
+
+test "a call that fails or hangs is tried four times" {
+  behavior = each(Behavior { response: :status(500) }, Behavior { delay: 11s })
+  with_servers(() => {
+    set_peer_behavior("registry", behavior)
+    since = checkpoint()
+    expect run_command("medley.csv --date 2027-02-14 --countries KR").exit_code == 3
+    expect since.outgoing_calls("GET /works").size == 4
   })
 }
 
