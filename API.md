@@ -1,5 +1,5 @@
 # The two servers
-The program only sends GET requests, at most eight at a time, and expects JSON. A call that times out (after 10 seconds) or gets a 429, 500, 502, 503 or 504 is tried up to four times. [demo/servers.py](demo/servers.py) is a working example of both servers.
+The program only sends GET requests, at most eight at a time, and expects JSON with the status 200. Any other 2xx, such as 206, counts as a failure, since it may be only part of the answer. A call that times out (after 10 seconds) or gets a 429, 500, 502, 503 or 504 is tried up to four times. [demo/servers.py](demo/servers.py) is a working example of both servers.
 
 A list may come in pages. Every page but the last has a cursor in `next`, which the program sends back as `&after=CURSOR`.
 

@@ -36,8 +36,10 @@ fn LicenseRecord.license(self) -> License {
 }
 
 fn Agency.licenses_from(self, owner: OwnerId) -> List<License> {
+  claim if succeeds { servers.get never failed }
+
   records = servers.all_pages("/licenses?owner={Str(owner)}", address => {
-    body = @api.get_json<json.RawJson>(address)
+    body = servers.get<json.RawJson>(@api, address)
 
     // An unknown field is refused, because it might restrict the license or revoke it.
     page = json.decode_strict<LicensePage>(body.text()) catch e {
@@ -51,6 +53,8 @@ fn Agency.licenses_from(self, owner: OwnerId) -> List<License> {
 }
 
 pub fn Agency.licenses(self, owners: [OwnerId]) -> Map<OwnerId, List<License>> {
+  claim if succeeds { Agency.licenses_from never failed }
+
   held = tasks.map(owners, max_tasks: servers.calls_at_once, owner => @licenses_from(owner))
   var by_owner = Map<OwnerId, List<License>>()
   for at, owner in owners { by_owner[owner] = held[at] }

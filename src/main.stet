@@ -18,6 +18,9 @@ import ./song_list { Song }
 import ./titles { Match }
 import ./works { Catalog }
 
+// Every call to a server goes through the function that refuses a partial answer.
+claim never uses network except [servers.get]
+
 // Checks a song list against the rights registry and the agency's licenses. LIST is a CSV file with
 // a title column, and optionally a work_id column. Set REGISTRY_URL, LICENSES_URL and
 // LICENSES_TOKEN first.
@@ -60,6 +63,10 @@ fn read_songs(list: cli.File) -> List<Song> {
 
 // Returns which work each song is, and the catalog of those works and all that they contain.
 fn identify(rights: Registry, songs: [Song]) -> (List<Match>, Catalog) {
+  claim if succeeds {
+    Registry.search never failed and Registry.catalog never failed
+  }
+
   var matches: List<Match> = tasks.map(songs, max_tasks: servers.calls_at_once, song => {
     if song.work_id is some(id) { return :work(id) }
     titles.match_title(song.title, rights.search(song.title))

@@ -10,14 +10,17 @@ with scenarios
 // "Medley" (M) contains Ann's "Spring" (S), and Bo arranged it. Two works are called "Rain", and
 // the second is on the search's second page. Ann allows only streaming, and Bo allows everything.
 
-shared type Servers {}
+// A call to `odd_route` gets its usual body, but with `odd_status`.
+shared type Servers { odd_route: List<Text> = [], odd_status: Int = 200 }
 
 Servers is Peers {
   fn respond(edit self, request: PeerRequest) -> FakeResponse {
-    expect request.route[0] == "GET"
+    expect request.route[0] == "GET" and request.header("accept") == "application/json"
+    status = if request.route == @odd_route { @odd_status } else { 200 }
     if request.peer == "registry" {
       expect request.header("authorization") is none  // The agency's token is never sent here.
-      return FakeResponse { body: registry_body(request) else return FakeResponse { status: 404 } }
+      body = registry_body(request) else return FakeResponse { status: 404 }
+      return FakeResponse { status, body }
     }
 
     if request.header("authorization") != "Bearer placeholder-token" {
@@ -27,6 +30,7 @@ Servers is Peers {
     owner = request.query["owner"]
     permits = if owner == "ann" { `["stream"]` } else { `["stream", "keep", "offer"]` }
     FakeResponse {
+      status,
       body: """
         \{"licenses": [\{"id": "L", "owner": "{owner}", "works": "everything", "uses": {permits},
           "countries": \{"world_except": ["US"]\}, "from": "2027-01-01", "until": "2027-12-31"\}]\}
@@ -168,6 +172,20 @@ test "if either server is down or talks nonsense, there's no report" {
     set_peer_behavior(peer, behavior)
     result = run_command(check_all)
     expect result.exit_code == 3 and result.stdout == "" and result.stderr.contains("{name} failed")
+  })
+}
+
+test "an answer that may be partial clears nothing, even if its JSON is whole" {
+  route = each("GET works", "GET works M", "GET works S", "GET licenses")
+  status = each(202, 203, 206)
+  command = "medley.csv --date 2027-02-14 --countries KR --uses stream"
+  with_servers(() => {
+    expect run_command(command).exit_code == 0
+
+    Peers.odd_route = route.words().map(word => Text(word))
+    Peers.odd_status = status
+    result = run_command(command)
+    expect result.exit_code == 3 and result.stdout == "" and result.stderr.contains("{status}")
   })
 }
 

@@ -20,8 +20,10 @@ data SearchPage is Json { works: List<Listing>, next: Text? }
 
 // Reads every page, since a second work with the title may be on the last one.
 pub fn Registry.search(self, title: Str) -> List<Listing> {
+  claim if succeeds { servers.get never failed }
+
   found = servers.all_pages("/works?title={unicode.nfc(title)}", address => {
-    page = @api.get_json<SearchPage>(address)
+    page = servers.get<SearchPage>(@api, address)
     (page.works, page.next)
   })
 
@@ -44,9 +46,12 @@ type Lookup = found(Work) | missing | unreadable(Text)
 
 // A bad record holds up only the songs that need it. A server that fails stops the whole check.
 fn Registry.look_up(self, id: WorkId) -> Lookup {
-  body = @api.get_json<json.RawJson>(
-    "/works/{web.path_safe(Str(id))}"
-  ) catch error.Error { cause: :missing, .. } {
+  claim if succeeds {
+    every servers.get failed e { e.cause is :missing }
+  }
+
+  address: Url = "/works/{web.path_safe(Str(id))}"
+  body = servers.get<json.RawJson>(@api, address) catch error.Error { cause: :missing, .. } {
     return :missing
   }
 
@@ -68,6 +73,8 @@ fn Registry.look_up(self, id: WorkId) -> Lookup {
 
 // Fetches these works and all that they're made from, each once.
 pub fn Registry.catalog(self, songs: [WorkId]) -> Catalog {
+  claim if succeeds { Registry.look_up never failed }
+
   var catalog = Catalog {}, seen = Set.of(songs)
   var wanted = seen.keys()
   while not wanted.is_empty() {

@@ -1,11 +1,32 @@
 // How both servers are called. Every call only reads, so one that fails is safe to make again.
 import error
+import json { Json }
 import web
 
 pub const calls_at_once = 8
 
 pub fn with_retries(take api: web.Client) -> web.Client {
   web.Client { ..api, retry: web.Retry { statuses: [429, 500, 502, 503, 504] } }
+}
+
+// Only a 200 counts as an answer. Another 2xx, such as 206, may hold just a part of one.
+pub fn get<T: Json + Owned>(api: web.Client, address: Url) -> T {
+  claim if succeeds {
+    last web.Client.request returned response and response.status == 200
+  }
+
+  // JSON that's cut short doesn't parse, so the server needn't say how long its body is.
+  response = api.request(address, web.Request {
+    headers: [("accept", "application/json")],
+    decompress: true,
+    allow_close_delimited: true,
+  })
+
+  if response.status != 200 {
+    fail error.new(502, "it answered with {response.status}, and only 200 is a whole answer")
+  }
+
+  response.parse_json<T>()
 }
 
 // Collects a list that comes in pages. `fetch` is given the address of one, and returns its items
