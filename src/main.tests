@@ -8,7 +8,8 @@ with scenarios
 
 // ## The fake servers
 // "Medley" (M) contains Ann's "Spring" (S), and Bo arranged it. Two works are called "Rain", and
-// the second is on the search's second page. Ann allows only streaming, and Bo allows everything.
+// the second is on the search's second page. Each work's other title is its title and "Song". Ann
+// allows only streaming, and Bo allows everything.
 
 // A call to `odd_route` gets its usual body, but with `odd_status`.
 shared type Servers { odd_route: List<Text> = [], odd_status: Int = 200 }
@@ -58,7 +59,8 @@ fn registry_body(request: PeerRequest) -> Text? {
 
 fn work_body(id: Str, title: Str, kind: Str, contains: Str, owner: Str) -> Text {
   """
-    \{"id": "{id}", "title": "{title}", "kind": "{kind}", "contains": {contains}, "shares": [
+    \{"id": "{id}", "title": "{title}", "other_titles": ["{title} Song"],
+     "kind": "{kind}", "contains": {contains}, "shares": [
       \{"owner": \{"id": "{owner}", "name": "Owner", "contact": "{owner}@example.com"\},
        "share": "100%"\}]\}
     """
@@ -143,6 +145,13 @@ test "it exits with 0 only if every use that was asked about is cleared" {
   })
 }
 
+test "a work_id can stand beside one of the work's other titles" {
+  with_servers(() => {
+    write_file("other.csv", "title,work_id\nRain Song,R1\n")
+    expect run_command("other.csv --date 2027-02-14 --countries KR --uses stream").exit_code == 0
+  })
+}
+
 test "a mistake in the command or the list exits with 2, and says what it is" {
   (command, message) = each(
     ("medley.csv --countries KR", "--date"),
@@ -215,4 +224,43 @@ test "a report that can't be written exits with 4" {
     process.close_output()
     expect process.wait_for_exit(1m) == 4
   })
+}
+
+// ## How many calls are made at once
+// These servers take a second to answer. Each title is a work of its own, with an owner of its own.
+
+shared type SlowServers { arrivals: List<(Text, Moment)> = [] }
+
+SlowServers is Peers {
+  fn respond(edit self, request: PeerRequest) -> FakeResponse {
+    (kind, body): (Text, Text) = match request.route {
+      ["GET", "works"] => {
+        title = request.query["title"]
+        ("search", "\{\"works\": [\{\"id\": \"{title}\", \"title\": \"{title}\"\}]\}")
+      }
+      ["GET", "works", id] => ("work", work_body(id, id, "original", "[]", id))
+      else => ("licenses", `{"licenses": []}`)
+    }
+
+    @arrivals.push((kind, request.at))
+    FakeResponse { body, delay_ms: 1000 }
+  }
+}
+
+test "the servers get eight calls at once, and never more" with Peers = SlowServers {} {
+  with_servers(() => {
+    var list = "title\n"
+    for number in 0..20 { list.add("T{number}\n") }
+    write_file("long.csv", list)
+    expect run_command("long.csv --date 2027-02-14 --countries KR").exit_code == 1
+  })
+
+  arrivals = Peers.arrivals
+  var most_at_once = Map<Text, Int>()
+  for (kind, now) in arrivals {
+    edit most = most_at_once.get_or_insert(kind, 0)
+    most = max(most, arrivals.count(((_, began)) => began <= now < began + 1s))
+  }
+
+  expect most_at_once == Map.of_pairs([("search", 8), ("work", 8), ("licenses", 8)])
 }

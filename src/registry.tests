@@ -1,4 +1,4 @@
-import ./samples { ids }
+import ./samples { ids, work }
 
 fn registry() -> Registry { at("https://registry.example") }
 
@@ -30,12 +30,34 @@ test "a search reads every page, and drops repeats"
   expect registry().search("A&B").map(listing => listing.id) == ids("1 2")
 }
 
+test "a search sends Hangul as whole syllables, however it was typed"
+    with Http =
+      serving([("/works?title=%EB%B4%84%EB%82%A0", `{"works": [{"id": "1", "title": "봄날"}]}`)]) {
+  expect registry().search(each("봄날", unicode.nfd("봄날")))
+    == [Listing { id: "1", title: "봄날" }]
+}
+
 test "a search fails if a page is lost or comes around again" {
   first = web.reply(200, `{"works": [{"id": "1", "title": "Rain"}], "next": "2"}`)
   with Http = web.FakeHttp {
     replies: [first, each(first, web.reply(404), web.reply(200, "\{\}"))],
   } {
     expect registry().search("Rain") fails error.Error { .. }
+  }
+}
+
+test "a work keeps all that its record says" {
+  body = """
+    \{"id": "W1", "title": "별빛 산책", "other_titles": ["Starlight Walk"], "kind": "arrangement",
+     "contains": ["W2"], "shares": [\{"owner": \{"id": "ann", "name": "ann"\}, "share": "1/3"\},
+      \{"owner": \{"id": "bo", "name": "bo"\}, "share": "50%"\}]\}
+    """
+  with Http = serving([("/works/W1", body)]) {
+    expect registry().catalog(ids("W1")).works[WorkId("W1")] == Work {
+      ..work("ann=1/3 bo=50%", :arrangement, "W2"),
+      title: "별빛 산책",
+      other_titles: ["Starlight Walk"],
+    }
   }
 }
 
