@@ -1,7 +1,7 @@
 // Decides which registered work a planned song is. It never guesses.
 import json { Json }
-import unicode
 import ./licenses { WorkId }
+import ./likeness { are_alike, exact_key, spelling }
 import ./works { Catalog }
 
 // A result of searching the registry.
@@ -25,36 +25,15 @@ pub type Doubt =
   | not_found(List<Listing>)   // It holds what the search found instead.
   | wrong_title(WorkId, Text)  // The list gives the id of a work that has this other title.
 
-// Two titles are the same if they differ only in case, in the length of their spaces, or in how
-// their letters are encoded, as with full-width letters or Hangul that's split into jamo.
-fn exact_key(title: Str) -> Text {
-  unicode.words(unicode.name_key(unicode.nfkc(title))).join(" ")
-}
-
-// Two titles could be confused if they also differ in spacing, punctuation or a part in brackets.
-fn loose_key(title: Str) -> Text {
-  var key = "", depth = 0
-  for character in exact_key(title).chars {
-    if character is '(' | '[' {
-      depth += 1
-    } else if character is ')' | ']' and depth > 0 {
-      depth -= 1
-    } else if depth == 0 and (unicode.is_letter(character) or unicode.is_digit(character)) {
-      key.push_char(character)
-    }
-  }
-
-  key
-}
-
 fn is_titled(title: Str, main_title: Str, other_titles: [Text]) -> Bool {
   key = exact_key(title)
   exact_key(main_title) == key or other_titles.any(other => exact_key(other) == key)
 }
 
 fn Listing.could_be(self, title: Str) -> Bool {
-  key = loose_key(title)
-  loose_key(@title) == key or @other_titles.any(other => loose_key(other) == key)
+  planned = spelling(title)
+  are_alike(planned, spelling(@title))
+    or @other_titles.any(other => are_alike(planned, spelling(other)))
 }
 
 // Picks a work only if it has the title, and no other work could be confused with it.

@@ -1,3 +1,4 @@
+import unicode
 import ./samples { catalog_of, work }
 
 fn listing(id: Str, title: Str) -> Listing { Listing { id: WorkId(id), title } }
@@ -18,11 +19,19 @@ test "works that could be confused go to a person, even if just one has the exac
     listing("2", "봄 날"),
     listing("2", "봄날!"),
     listing("2", "봄날 (Spring Day)"),
+    listing("2", "봄날 【Live】"),
+    listing("2", "봄날 〈Live〉"),
+    listing("2", "봄(날)"),
     listing("2", "［Live (2026)］ 봄날"),
     Listing { id: "2", title: "Spring Day", other_titles: ["봄날"] },
   )
   found = [listing("1", "봄날"), rival]
   expect match_title("봄날", found) == :doubt(:ambiguous(found))
+}
+
+test "words in brackets may be part of a rival's title" {
+  found = [listing("1", "I Want You Back"), listing("2", "I Want You (Back)")]
+  expect match_title(found[each(0, 1)].title, found) == :doubt(:ambiguous(found))
 }
 
 test "a title that's only close isn't picked, even with no rival" {
