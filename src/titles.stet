@@ -1,7 +1,7 @@
 // Decides which registered work a planned song is. It never guesses.
 import json { Json }
 import ./licenses { WorkId }
-import ./likeness { are_alike, exact_key, spelling }
+import ./likeness { are_alike, could_be_confused, exact_key, spelling }
 import ./works { Catalog }
 
 // A result of searching the registry.
@@ -25,13 +25,24 @@ pub type Doubt =
   | not_found(List<Listing>)   // It holds what the search found instead.
   | wrong_title(WorkId, Text)  // The list gives the id of a work that has this other title.
 
+// Whether the work has this title, as its main one or as another.
 fn is_titled(title: Str, main_title: Str, other_titles: [Text]) -> Bool {
+  claim result
+    == (exact_key(main_title) == exact_key(title)
+      or any other in other_titles { exact_key(other) == exact_key(title) })
+
   key = exact_key(title)
   exact_key(main_title) == key or other_titles.any(other => exact_key(other) == key)
 }
 
 fn Listing.could_be(self, title: Str) -> Bool {
+  claim result
+    == (could_be_confused(spelling(title), spelling(@title))
+      or any other in @other_titles { could_be_confused(spelling(title), spelling(other)) })
+  claim if is_titled(title, @title, @other_titles) { result }
+
   planned = spelling(title)
+  proof likeness.only_letters_tell_apart(planned, planned)
   are_alike(planned, spelling(@title))
     or @other_titles.any(other => are_alike(planned, spelling(other)))
 }
@@ -47,11 +58,25 @@ pub fn match_title(title: Str, listings: [Listing]) -> Match {
       }
   }
 
+  // A work that has the title and no rival is always picked.
+  claim every only in listings {
+    if is_titled(title, only.title, only.other_titles) and every listing in listings {
+      if listing.could_be(title) { listing.id == only.id }
+    } {
+      result == :work(only.id)
+    }
+  }
+
   // Two works that have the very title that was planned are never told apart by a guess.
   claim every a in listings {
     every b in listings {
       if a.id != b.id and a.title == title and b.title == title { result is :doubt(:ambiguous(_)) }
     }
+  }
+
+  // The person is shown every work that the title could mean.
+  claim if result is :doubt(:ambiguous(shown)) {
+    every listing in listings { shown.has(listing) == listing.could_be(title) }
   }
 
   candidates = listings.filter(listing => listing.could_be(title))
@@ -67,6 +92,13 @@ pub fn match_title(title: Str, listings: [Listing]) -> Match {
 // A person has chosen the work by its id. It still has to have the title, or a slip in typing the
 // id would check another song. If the catalog lacks the work, that's reported as one of its flaws.
 pub fn match_id(title: Str, id: WorkId, catalog: Catalog) -> Match {
+  claim if catalog.works.get(id) is some(work)
+      and not is_titled(title, work.title, work.other_titles) {
+    result == :doubt(:wrong_title(id, work.title))
+  } else {
+    result == :work(id)
+  }
+
   if catalog.works.get(id) is some(work) and not is_titled(title, work.title, work.other_titles) {
     return :doubt(:wrong_title(id, work.title))
   }
