@@ -21,8 +21,19 @@ pub fn Catalog.sources(self, id: WorkId) -> List<WorkId> {
 }
 
 pub fn Catalog.owners(self) -> List<OwnerId> {
+  // An owner whose licenses weren't fetched would be asked for what they've already granted.
+  claim every _, work in @works {
+    every share in work.ownership.shares { result.has(share.owner.id) }
+  }
+
   var owners = Set<OwnerId>()
   for _, work in @works {
+    invariant every id, done in @works {
+      if not _rest.has(id) {
+        done.ownership.shares.all(share => owners.has(share.owner.id))
+      }
+    }
+
     for share in work.ownership.shares { owners.add(share.owner.id) }
   }
 
@@ -33,7 +44,20 @@ pub fn Catalog.owners(self) -> List<OwnerId> {
 pub fn Catalog.contents(self, song: WorkId) -> List<WorkId> {
   claim result.has(song) and is_complete(self, result)
 
+  // Nothing else is counted: each is the song, or a source of one that's listed before it.
+  claim is_traced(self, song, result)
+
   graph.reachable([song], id => @sources(id)).keys()
+}
+
+pub spec fn is_made_from(catalog: Catalog, id: WorkId, source: WorkId) -> Bool {
+  catalog.works.get(id) is some(work) and work.sources.has(source)
+}
+
+pub spec fn is_traced(catalog: Catalog, song: WorkId, ids: [WorkId]) -> Bool {
+  every at, id in ids {
+    id == song or any earlier in 0..at { is_made_from(catalog, ids[earlier], id) }
+  }
 }
 
 // Whether these works include all that any of them is made from.
@@ -47,9 +71,7 @@ pub spec fn is_complete(catalog: Catalog, ids: [WorkId]) -> Bool {
 
 // Whether each of these works is directly made from the next one.
 pub spec fn is_lineage(catalog: Catalog, line: [WorkId]) -> Bool {
-  every at in 1..line.size {
-    catalog.works.get(line[at - 1]) is some(work) and work.sources.has(line[at])
-  }
+  every at in 1..line.size { is_made_from(catalog, line[at - 1], line[at]) }
 }
 
 // No original is missed, however many medleys and arrangements lie between it and the song.
@@ -58,6 +80,16 @@ pub proof fn reaches_every_original(catalog: Catalog, ids: [WorkId], line: [Work
   claim ids.has(line[line.size - 1])
 
   if line.size > 1 { reaches_every_original(catalog, ids, line[..line.size - 1]) }
+}
+
+// No unrelated work is counted: any list that has the song, and all its works' sources, has these.
+pub proof fn reaches_nothing_else(catalog: Catalog, song: WorkId, ids: [WorkId], family: [WorkId]) {
+  require is_traced(catalog, song, ids), family.has(song), is_complete(catalog, family)
+  claim every id in ids { family.has(id) }
+
+  if ids.size > 0 {
+    reaches_nothing_else(catalog, song, ids[..ids.size - 1], family)
+  }
 }
 
 // Why no license can clear a work until a person has looked at it.
