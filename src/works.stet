@@ -3,6 +3,8 @@ import graph
 import ./licenses { WorkId }
 import ./shares { Fraction, OwnerId, Ownership }
 
+part proofs/works
+
 pub type Kind = original | arrangement | medley
 
 pub data Work {
@@ -16,7 +18,7 @@ pub data Work {
 // A work that's in neither Map isn't in the registry. `unreadable` says what's wrong with a record.
 pub data Catalog { works: Map<WorkId, Work> = Map(), unreadable: Map<WorkId, Text> = Map() }
 
-pub fn Catalog.sources(self, id: WorkId) -> List<WorkId> {
+pub fn Catalog.sources(self, id: WorkId) -> [WorkId] {
   if @works.get(id) is some(work) { work.sources } else { [] }
 }
 
@@ -124,17 +126,86 @@ fn Catalog.flaw(self, id: WorkId) -> Flaw? {
   none
 }
 
+// Whether the work is made from itself, directly or through others.
+pub spec fn is_circular(catalog: Catalog, id: WorkId) -> Bool {
+  any ring: List<WorkId> {
+    ring.size > 0
+      and ring[0] == id
+      and is_lineage(catalog, ring)
+      and is_made_from(catalog, ring[ring.size - 1], id)
+  }
+}
+
 // Returns one of these works that's made from itself, and so never leads back to an original.
+// graph.dependency_order finds cycles too, but claims nothing about them.
 pub fn Catalog.circular_work(self, ids: [WorkId]) -> WorkId? {
-  edges = ids.flat_map(id => @sources(id).map(source => (id, source)))
-  :cycle(cycle) = graph.dependency_order(ids, edges) else return none
-  cycle[0]
+  claim if result is some(id) { is_circular(self, id) }
+  claim if result is some(id) and is_complete(self, ids) { ids.has(id) }
+  claim if result is none {
+    every id in ids { not is_circular(self, id) }
+  }
+
+  var done = Set<WorkId>()
+  for at, start in ids {
+    invariant has_no_circle(self, done)
+    invariant every id in ids[..at] { done.has(id) }
+
+    if @circle_from(start, edit done) is some(id) { return id }
+  }
+
+  none
+}
+
+// Searches depth first, and adds each work to `done` once all its sources are there.
+fn Catalog.circle_from(self, start: WorkId, edit done: Set<WorkId>) -> WorkId? {
+  proved require has_no_circle(self, done)
+  claim if result is some(id) {
+    is_circular(self, id) and every family: List<WorkId> {
+      if family.has(start) and is_complete(self, family) { family.has(id) }
+    }
+  } else {
+    has_no_circle(self, done) and done.has(start) and every id in old done { done.has(id) }
+  }
+
+  var path: List<WorkId> = [start]
+  var followed = Map.of_pairs([(start, Size(0))])  // How many of each work's sources are done.
+  while path.last() is some(id) {
+    invariant has_no_circle(self, done) and every each in old done { done.has(each) }
+    invariant is_lineage(self, path)
+      and if path.size > 0 { path[0] == start } else { done.has(start) }
+    invariant every each, count in followed {
+      (done.has(each) or path.has(each))
+        and every at, source in @sources(each) { at >= count or done.has(source) }
+    }
+
+    source = @sources(id).get(followed[id]) else {
+      proof is_on_no_circle(self, done, id)
+      done.add(id)
+      _ = path.pop()
+      continue
+    }
+
+    if done.has(source) {
+      followed[id] += 1
+    } else if followed.has(source) {
+      proof closes_a_circle(self, path, source)
+      return source
+    } else {
+      followed[source] = 0
+      path.push(source)
+    }
+  }
+
+  none
 }
 
 // Returns what's wrong with a song's contents.
 pub fn Catalog.problems(self, ids: [WorkId]) -> List<Problem> {
   claim result.is_empty()
     == (@circular_work(ids) is none and every id in ids { is_sound(self, id) })
+  claim if is_complete(self, ids) {
+    result.is_empty() == every id in ids { is_sound(self, id) and not is_circular(self, id) }
+  }
 
   var problems = List<Problem>()
   for id in ids {

@@ -37,6 +37,24 @@ test "a work that can't be followed back to its originals is a problem" {
   expect flaws(catalog) == [:unreadable("no shares")]
 }
 
+// Each of the nine bits of `links` says whether one of three works is made from another.
+test "in every registry of three works, a circle is found just if there is one" {
+  names = ids("a b c")
+  for links in 0..512 {
+    var catalog = Catalog {}
+    for from, id in names {
+      sources = [0, 1, 2].filter(to => ((links >> (3 * from + to)) & 1) == 1).map(to => names[to])
+      catalog.works[id] = Work { ..work("ann=100%"), sources }
+    }
+
+    inside = catalog.contents("a")
+    circular =
+      inside.filter(id => catalog.sources(id).any(source => catalog.contents(source).has(id)))
+    found = catalog.circular_work(inside)
+    expect if found is some(id) { circular.has(id) } else { circular.is_empty() }
+  }
+}
+
 test "a work that's made from itself is a problem" {
   catalog = catalog_of([
     ("song", work("ann=100%", :medley, "a")),
