@@ -1,8 +1,13 @@
 // Joins the owners' shares to the agency's licenses, and decides what may be done with a song.
-import ./licenses { Day, License, Need, WorkId, first_gap, is_allowed_on, is_licensed }
+import ./licenses {
+  Day, License, Need, WorkId, first_gap, is_allowed_on, is_first_gap, is_licensed,
+}
 import ./shares { OwnerId }
 import ./titles { Match }
-import ./works { Catalog, Problem, Work, is_lineage, is_sound, reaches_every_original }
+import ./works {
+  Catalog, Problem, Work, is_circular, is_complete, is_lineage, is_sound, reaches_every_original,
+  reaches_nothing_else,
+}
 
 // All that the two servers have said.
 pub data Records { catalog: Catalog, licenses: Map<OwnerId, List<License>> }
@@ -47,10 +52,16 @@ spec fn must_ask(records: Records, id: WorkId, owner: OwnerId, need: Need) -> Bo
     and not is_licensed(records.licenses_from(owner), owner, id, need)
 }
 
+// The owner must be asked, and the gap's day is the first on which their share is unlicensed.
+spec fn is_real_gap(records: Records, gap: Gap, need: Need) -> Bool {
+  must_ask(records, gap.work, gap.owner, need)
+    and is_first_gap(records.licenses_from(gap.owner), gap.owner, gap.work, need, gap.day)
+}
+
 // ## Deciding
 
 fn Records.work_gaps(self, id: WorkId, need: Need) -> List<Gap> {
-  claim every gap in result { gap.work == id and must_ask(self, id, gap.owner, need) }
+  claim every gap in result { gap.work == id and is_real_gap(self, gap, need) }
   claim every owner: OwnerId {
     if must_ask(self, id, owner, need) { result.any(gap => gap.owner == owner) }
   }
@@ -73,9 +84,7 @@ fn Records.work_gaps(self, id: WorkId, need: Need) -> List<Gap> {
 
 // The gaps are exactly the owners who must be asked about these works.
 spec fn lists_who_to_ask(records: Records, ids: [WorkId], need: Need, gaps: [Gap]) -> Bool {
-  (every gap in gaps {
-    ids.has(gap.work) and must_ask(records, gap.work, gap.owner, need)
-  })
+  (every gap in gaps { ids.has(gap.work) and is_real_gap(records, gap, need) })
     and every id in ids {
       every owner: OwnerId {
         if must_ask(records, id, owner, need) {
@@ -112,10 +121,10 @@ spec fn is_right(records: Records, ids: [WorkId], has_problems: Bool, answer: An
 
 // Gives an answer for each need.
 pub fn Records.check(self, identity: Match, needs: [Need]) -> Finding {
-  claim result.answers.size == needs.size
+  claim result.identity == identity and result.answers.size == needs.size
   claim every at, answer in result.answers { answer.need == needs[at] }
   claim if identity is :doubt(_) {
-    every answer in result.answers { answer.verdict == :review }
+    every answer in result.answers { answer.verdict == :review and answer.gaps.is_empty() }
   }
 
   claim if identity is :work(song) {
@@ -202,4 +211,54 @@ pub proof fn overclaims_go_to_a_person(records: Records, line: [WorkId], needs: 
   }
 
   reaches_every_original(records.catalog, records.catalog.contents(line[0]), line)
+}
+
+// Whatever has been licensed, a song with a work inside it that's made from itself goes to a
+// person.
+pub proof fn circles_go_to_a_person(records: Records, line: [WorkId], needs: [Need]) {
+  require line.size > 0, is_lineage(records.catalog, line)
+  require is_circular(records.catalog, line[line.size - 1])
+  claim if records.check(:work(line[0]), needs) returns finding {
+    every answer in finding.answers { answer.verdict == :review }
+  }
+
+  reaches_every_original(records.catalog, records.catalog.contents(line[0]), line)
+}
+
+// ## What mustn't be held up
+// `family` is any list that has the song, and the sources of each work that it has.
+
+// A fully licensed song is cleared, whatever else is in the registry.
+pub proof fn fully_licensed_is_cleared(
+  records: Records,
+  song: WorkId,
+  family: [WorkId],
+  needs: [Need],
+) {
+  require family.has(song), is_complete(records.catalog, family)
+  require every id in family { not is_circular(records.catalog, id) }
+  claim if records.check(:work(song), needs) returns finding {
+    every answer in finding.answers {
+      if every id in family { is_cleared(records, id, answer.need) } { answer.verdict == :cleared }
+    }
+  }
+
+  reaches_nothing_else(records.catalog, song, records.catalog.contents(song), family)
+}
+
+// Nobody is asked about a work that isn't inside the song.
+pub proof fn asks_only_about_the_song(
+  records: Records,
+  song: WorkId,
+  family: [WorkId],
+  needs: [Need],
+) {
+  require family.has(song), is_complete(records.catalog, family)
+  claim if records.check(:work(song), needs) returns finding {
+    every answer in finding.answers {
+      every gap in answer.gaps { family.has(gap.work) }
+    }
+  }
+
+  reaches_nothing_else(records.catalog, song, records.catalog.contents(song), family)
 }

@@ -68,6 +68,20 @@ pub spec fn is_licensed(licenses: [License], owner: OwnerId, work: WorkId, need:
   }
 }
 
+pub spec fn is_first_gap(
+  licenses: [License],
+  owner: OwnerId,
+  work: WorkId,
+  need: Need,
+  gap: Int,
+) -> Bool {
+  need.period.first <= gap <= need.period.last
+    and not is_allowed_on(licenses, owner, work, need, gap)
+    and every earlier in need.period.first..gap {
+      is_allowed_on(licenses, owner, work, need, earlier)
+    }
+}
+
 fn Repertoire.has(self, work: WorkId) -> Bool {
   match self {
     :everything => true
@@ -94,13 +108,7 @@ fn License.covers(self, owner: OwnerId, work: WorkId, need: Need, day: Day) -> B
 // cover every day. One license may take over from another, as a renewal does.
 pub fn first_gap(licenses: [License], owner: OwnerId, work: WorkId, need: Need) -> Day? {
   claim (result is none) == is_licensed(licenses, owner, work, need)
-  claim if result is some(gap) {
-    need.period.first <= gap <= need.period.last
-      and not is_allowed_on(licenses, owner, work, need, gap)
-      and every earlier in need.period.first..gap {
-        is_allowed_on(licenses, owner, work, need, earlier)
-      }
-  }
+  claim if result is some(gap) { is_first_gap(licenses, owner, work, need, gap) }
 
   var day = need.period.first
   loop {
