@@ -45,7 +45,7 @@ spec fn is_cleared(records: Records, id: WorkId, need: Need) -> Bool {
 
 // The owner has a share of the work, and hasn't licensed it. Nobody is asked about an overclaimed
 // work, since it isn't known who really owns it.
-spec fn must_ask(records: Records, id: WorkId, owner: OwnerId, need: Need) -> Bool {
+pub spec fn must_ask(records: Records, id: WorkId, owner: OwnerId, need: Need) -> Bool {
   records.catalog.works.get(id) is some(work)
     and work.ownership.claimed <= work.ownership.whole
     and work.ownership.shares.any(share => share.owner.id == owner and share.parts > 0)
@@ -53,7 +53,7 @@ spec fn must_ask(records: Records, id: WorkId, owner: OwnerId, need: Need) -> Bo
 }
 
 // The owner must be asked, and the gap's day is the first on which their share is unlicensed.
-spec fn is_real_gap(records: Records, gap: Gap, need: Need) -> Bool {
+pub spec fn is_real_gap(records: Records, gap: Gap, need: Need) -> Bool {
   must_ask(records, gap.work, gap.owner, need)
     and is_first_gap(records.licenses_from(gap.owner), gap.owner, gap.work, need, gap.day)
 }
@@ -148,6 +148,13 @@ pub fn Records.check(self, identity: Match, needs: [Need]) -> Finding {
   Finding { identity, problems, answers }
 }
 
+pub fn Records.check_list(self, songs: [Match], needs: [Need]) -> List<Finding> {
+  claim result.size == songs.size
+  claim every at, song in songs { result[at] == @check(song, needs) }
+
+  songs.map(song => @check(song, needs))
+}
+
 // ## The harm that must never happen
 // In each of these, `line` leads from a song, through any medleys and arrangements, to one work.
 
@@ -157,6 +164,25 @@ pub proof fn cleared_to_the_last_original(records: Records, line: [WorkId], need
   claim if records.check(:work(line[0]), needs) returns finding {
     every answer in finding.answers {
       if answer.verdict == :cleared { is_cleared(records, line[line.size - 1], answer.need) }
+    }
+  }
+
+  reaches_every_original(records.catalog, records.catalog.contents(line[0]), line)
+}
+
+// An owner who hasn't licensed their share of any work inside a song is among its gaps.
+pub proof fn gaps_to_the_last_original(
+  records: Records,
+  line: [WorkId],
+  owner: OwnerId,
+  needs: [Need],
+) {
+  require line.size > 0, is_lineage(records.catalog, line)
+  claim if records.check(:work(line[0]), needs) returns finding {
+    every answer in finding.answers {
+      if must_ask(records, line[line.size - 1], owner, answer.need) {
+        answer.gaps.any(gap => gap.owner == owner and gap.work == line[line.size - 1])
+      }
     }
   }
 

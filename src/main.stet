@@ -102,7 +102,7 @@ fn run(options: Options) -> Bool {
 
   records = Records { catalog, licenses }
   needs = show.needs()
-  findings = matches.map(identity => records.check(identity, needs))
+  findings = records.check_list(matches, needs)
   io.write_stdout(report.write(show, songs, findings, records.catalog)) catch e {
     fail Failure.output_lost("the report is incomplete: {e}")
   }
