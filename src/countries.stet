@@ -11,6 +11,8 @@ pub Country is FromText {
   misfit = "must be a country's ISO 3166 code, such as KR or GB"
 
   fn read(text: Str) -> Country? {
+    claim if result is some(country) { country.code == text.upper_ascii() }
+
     code = text.upper_ascii()
     if codes.words().has(code) { Country { code } } else { none }
   }

@@ -20,6 +20,12 @@ pub data Period { first: Day, last: Day } where first <= last
 
 // With no `until`, the period has no end. Returns none if it would end before it begins.
 pub fn Period.of(from: time.Date, until: time.Date?) -> Period? {
+  claim (result is none) == (until is some(end) and end.day_number() < from.day_number())
+  claim if result is some(period) {
+    period.first == from.day_number()
+      and period.last == if until is some(end) { end.day_number() } else { last_day }
+  }
+
   first = from.day_number()
   last = until?.day_number() else last_day
   if first <= last { Period { first, last } } else { none }

@@ -1,7 +1,7 @@
 // What the agency wants to do with the songs: where, and on which days.
 import time
 import ./countries { Country }
-import ./licenses { Need, Period, Use }
+import ./licenses { Need, Period, Use, last_day }
 
 pub data Plan { countries: List<Country>, periods: Map<Use, Period> }
 
@@ -27,19 +27,84 @@ pub Mistake is Shown {
   }
 }
 
+// ## What was asked for
+
+spec fn Draft.names_country(self, country: Country) -> Bool {
+  any code in @countries.split(',') { Country.read(code.trim()) == country }
+}
+
+spec fn Draft.names_use(self, use: Use) -> Bool {
+  any name in @wanted.split(',') { Use.from_name(name.trim()) == use }
+}
+
+spec fn Draft.last_day_of(self, use: Use) -> Int {
+  match use {
+    :stream => @date.day_number()
+    :keep => if @keep_until is some(until) { until.day_number() } else { last_day }
+    :offer => if @offer_until is some(until) { until.day_number() } else { last_day }
+  }
+}
+
+pub spec fn Draft.asks_for(self, need: Need) -> Bool {
+  @names_country(need.country)
+    and @names_use(need.use)
+    and need.period.first == @date.day_number()
+    and need.period.last == @last_day_of(need.use)
+}
+
+pub spec fn Plan.has(self, need: Need) -> Bool {
+  @countries.has(need.country) and @periods.get(need.use) == need.period
+}
+
+// ## Planning
+
+fn Draft.read_countries(self) -> List<Country> {
+  claim if succeeds {
+    every code in @countries.split(',') { Country.read(code.trim()) is not none }
+  }
+
+  claim if succeeds {
+    result.size > 0 and every country: Country { result.has(country) == @names_country(country) }
+  }
+
+  @countries.split(',')
+    .map(code => Country.read(code.trim()) else fail Mistake.unknown_country(code))
+}
+
+fn Draft.read_uses(self) -> List<Use> {
+  claim if succeeds {
+    every name in @wanted.split(',') { Use.from_name(name.trim()) is not none }
+  }
+
+  claim if succeeds {
+    result.size > 0 and every use: Use { result.has(use) == @names_use(use) }
+  }
+
+  @wanted.split(',').map(name => Use.from_name(name.trim()) else fail Mistake.unknown_use(name))
+}
+
 // Every use begins on the day of the show. Keeping and offering have no end unless they're given
 // one.
 pub fn Draft.plan(self) -> Plan {
-  var countries = List<Country>(), wanted = Set<Use>(), periods = Map<Use, Period>()
-  for code in @countries.split(',') {
-    countries.push_unique(Country.read(code.trim()) else fail Mistake.unknown_country(code))
+  claim if succeeds {
+    every need: Need { result.has(need) == @asks_for(need) }
   }
 
-  for name in @wanted.split(',') {
-    wanted.add(Use.from_name(name.trim()) else fail Mistake.unknown_use(name))
-  }
+  // There's always something to check, or else anything would count as cleared.
+  claim if succeeds { result.countries.size > 0 and result.periods.size > 0 }
 
-  for use in Use.all {
+  countries = Set.of(@read_countries()).keys()
+  wanted = @read_uses()
+  var periods = Map<Use, Period>()
+  for at, use in Use.all {
+    invariant every each: Use {
+      periods.has(each) == (wanted.has(each) and Use.all[..at].has(each))
+    }
+
+    invariant every each, period in periods {
+      period.first == @date.day_number() and period.last == @last_day_of(each)
+    }
+
     until: time.Date? = match use {
       :stream => @date
       :keep => @keep_until
@@ -53,10 +118,15 @@ pub fn Draft.plan(self) -> Plan {
     }
   }
 
+  prove every use: Use { periods.has(use) == @names_use(use) }
+  prove every country: Country { countries.has(country) == @names_country(country) }
+  prove periods.has(wanted[0])
   Plan { countries, periods }
 }
 
 // Returns each use in each country.
 pub fn Plan.needs(self) -> List<Need> {
+  claim every need: Need { result.has(need) == @has(need) }
+
   @countries.flat_map(country => @periods.map((use, period) => Need { use, country, period }))
 }
