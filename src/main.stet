@@ -10,6 +10,7 @@ import tasks
 import time
 import ./agency { Agency }
 import ./clearance { Records }
+import ./licenses { Need }
 import ./plan { Draft }
 import ./registry { Registry }
 import ./report
@@ -67,6 +68,22 @@ fn identify(rights: Registry, songs: [Song]) -> (List<Match>, Catalog) {
     Registry.search never failed and Registry.catalog never failed
   }
 
+  claim if succeeds {
+    result.0.size == songs.size and every at, song in songs {
+      if song.work_id is some(id) { result.0[at] == titles.match_id(song.title, id, result.1) }
+    }
+  }
+
+  claim if succeeds {
+    every at, song in songs {
+      if song.work_id is none {
+        any Registry.search(_, title) returned listings {
+          title == song.title and result.0[at] == titles.match_title(title, listings)
+        }
+      }
+    }
+  }
+
   var matches: List<Match> = tasks.map(songs, max_tasks: servers.calls_at_once, song => {
     if song.work_id is some(id) { return :work(id) }
     titles.match_title(song.title, rights.search(song.title))
@@ -80,10 +97,45 @@ fn identify(rights: Registry, songs: [Song]) -> (List<Match>, Catalog) {
   (matches, catalog)
 }
 
+spec fn Options.asks_for(self, need: Need) -> Bool {
+  Draft {
+    date: @date,
+    countries: @countries,
+    wanted: @wanted,
+    keep_until: @keep_until,
+    offer_until: @offer_until,
+  }.asks_for(need)
+}
+
 // Prints the report, and returns whether everything in it is cleared.
 fn run(options: Options) -> Bool {
   // Nothing is reported until both servers have answered in full.
   claim before io.write_stdout(_) { identify returned _ and Agency.licenses returned _ }
+
+  // The list's songs are checked against what the servers said, for just what was asked.
+  claim before Records.check_list(checked, identities, asked) {
+    (every need: Need { asked.has(need) == options.asks_for(need) })
+      and asked.size > 0
+      and (any identify(_, listed) returned found {
+        read_songs returned listed and found.0 == identities and identical(found.1, checked.catalog)
+      })
+      and any Agency.licenses(_, owners) returned held {
+        owners == checked.catalog.owners() and identical(held, checked.licenses)
+      }
+  }
+
+  // The report and the result both come from that one check.
+  claim before report.write(_, _, reported, _) {
+    last Records.check_list returned all and all == reported
+  }
+
+  claim if succeeds {
+    io.write_stdout returned _
+      and last Records.check_list returned all
+      and result == every finding in all {
+        every answer in finding.answers { answer.verdict == :cleared }
+      }
+  }
 
   Options { date, countries, wanted, keep_until, offer_until, .. } = options
   show = Draft { date, countries, wanted, keep_until, offer_until }.plan() catch e {
@@ -111,6 +163,13 @@ fn run(options: Options) -> Bool {
 }
 
 fn main() -> u8 {
+  // Unless it only prints its usage, as for --help, it exits with 0 just if everything is cleared.
+  claim if cli.read<Options> returned _ {
+    (result == 0) == (run returned true) and (result == 1) == (run returned false)
+  }
+
+  claim before run(given) { cli.read<Options> returned given }
+
   options = cli.read<Options>("song-rights", reject_repeats: true) catch e { return cli.report(e) }
   is_all_cleared = run(options) catch failure {
     message = match failure {

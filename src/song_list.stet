@@ -21,6 +21,8 @@ pub Mistake is Shown {
 
 // Columns other than title and work_id are the staff's own, and are ignored.
 pub fn parse(bytes: [u8]) -> List<Song> {
+  claim if succeeds { result.size > 0 }
+
   var rows = csv.named_reader(bytes.utf8() else fail Mistake.not_utf8, ',')
   rows.rename_columns(name => name.trim().lower_ascii().replace(" ", "_"))
   if not rows.names.has("title") { fail Mistake.no_title_column }
