@@ -36,7 +36,7 @@ class Handler(http.server.BaseHTTPRequestHandler):
         query = dict(urllib.parse.parse_qsl(url.query))
         work_id = urllib.parse.unquote(url.path.removeprefix("/works/"))
         if url.path == "/works":
-            self.send_page("works", self.server.by_title[search_key(query["title"])], query)
+            self.send_page("works", self.server.by_title[self.server.search_key(query["title"])], query)
         elif work_id in self.server.by_id:
             self.send(200, self.server.by_id[work_id])
         elif url.path != "/licenses":
@@ -66,9 +66,10 @@ class Handler(http.server.BaseHTTPRequestHandler):
 class Server(http.server.ThreadingHTTPServer):
     request_queue_size = 64
 
-    def __init__(self, works, licenses, page_size):
+    def __init__(self, works, licenses, page_size, search_key):
         super().__init__(("127.0.0.1", 0), Handler)
         self.page_size = page_size
+        self.search_key = search_key
         self.by_id = {work["id"]: work for work in works}
         self.by_title = collections.defaultdict(list)
         self.by_owner = collections.defaultdict(list)
@@ -81,9 +82,9 @@ class Server(http.server.ThreadingHTTPServer):
 
 
 @contextlib.contextmanager
-def serving(works, licenses, page_size=2):
+def serving(works, licenses, page_size=2, search_key=search_key):
     """Serves on a free loopback port, and gives the environment in which to run the program."""
-    with Server(works, licenses, page_size) as server:
+    with Server(works, licenses, page_size, search_key) as server:
         threading.Thread(target=server.serve_forever, args=[0.01], daemon=True).start()
         url = f"http://127.0.0.1:{server.server_port}"
         try:

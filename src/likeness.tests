@@ -76,3 +76,13 @@ test "titles with a hundred parts each are compared without trying every way to 
   parts = "(la) ".repeat(100)
   expect not alike("{parts} one", "{parts} two")
 }
+
+test "no punctuation, space or invisible character in Unicode tells two titles apart" {
+  for code in 0..0x20000 {
+    character = Char.of(u32(code)) else continue
+    label = unicode.category(character).label
+    if label.starts_with("P") or label.starts_with("Z") or unicode.is_default_ignorable(character) {
+      expect alike("봄{character}날", "봄날")
+    }
+  }
+}
