@@ -63,9 +63,16 @@ def allows(license, owner, work_id, use, country, day):
     )
 
 
-def size(share):
-    text = share["share"]
+def fraction(text):
     return Fraction(text[:-1]) / 100 if text.endswith("%") else Fraction(text)
+
+
+def size(share):
+    return fraction(share["share"])
+
+
+def held(work, owner):
+    return sum(size(share) for share in work["shares"] if share["owner"]["id"] == owner)
 
 
 def judge(works, licenses, work_id, use, country, days, above=()):
@@ -93,7 +100,7 @@ def judge(works, licenses, work_id, use, country, days, above=()):
 
 
 def model(works, licenses, songs, days_by_use):
-    table, to_ask = {}, set()
+    table, to_ask, waiting = {}, set(), set()
     for number, (title, chosen) in enumerate(songs, 1):
         fitting = [work["id"] for work in works.values() if work["title"] == title and chosen in ("", work["id"])]
         for use, days in days_by_use.items():
@@ -101,23 +108,25 @@ def model(works, licenses, songs, days_by_use):
                 work_id = fitting[0] if len(fitting) == 1 else None
                 table[number, use, country], asks = judge(works, licenses, work_id, use, country, days)
                 to_ask |= {(*ask, use, country) for ask in asks}
-    return table, to_ask
+                waiting |= {(number, owner, id, held(works[id], owner)) for owner, id, _ in asks}
+    return table, to_ask, waiting
 
 
 def read_report(report):
     _, rows, _, owners = (section.splitlines()[1:] for section in report.split("\n\n"))
-    table, to_ask = {}, set()
+    table, to_ask, waiting = {}, set(), set()
     for number, _, _, *cells in map(str.split, rows[1:]):
         table |= {(int(number), use, country): cell for use, cell in zip(USES, cells) for country in cells[3:]}
     for line in owners:
         if found := re.fullmatch(r"N \((\w+)\)", line):
             owner = found[1]
-        elif found := re.fullmatch(r"  \S+ of T\d \((\w+)\), for .*", line):
-            work_id = found[1]
+        elif found := re.fullmatch(r"  (\S+) of T\d \((\w+)\), for songs? (.*)", line):
+            share, work_id, numbers = found.groups()
+            waiting |= {(int(number), owner, work_id, fraction(share)) for number in numbers.split(", ")}
         elif line != "(none)":
             use, countries, day = re.fullmatch(r"    (\w+) in (.*) \(first unlicensed on (.*)\)", line).groups()
             to_ask |= {(owner, work_id, day, use, country) for country in countries.split()}
-    return table, to_ask
+    return table, to_ask, waiting
 
 
 seen = collections.Counter()
@@ -138,8 +147,8 @@ for seed in range(150):
 
     with serving(list(works.values()), licenses, page_size=rng.choice([1, 50])) as environment:
         run = subprocess.run(command, env=environment, stdout=subprocess.PIPE, encoding="utf-8")
-    table, to_ask = model(works, licenses, songs, days_by_use)
-    assert read_report(run.stdout) == (table, to_ask), f"seed {seed}:\n{run.stdout}"
+    table, to_ask, waiting = model(works, licenses, songs, days_by_use)
+    assert read_report(run.stdout) == (table, to_ask, waiting), f"seed {seed}:\n{run.stdout}"
     assert run.returncode == (0 if set(table.values()) == {"cleared"} else 1), f"seed {seed}"
     seen.update((use, verdict) for (_, use, _), verdict in table.items())
 
