@@ -4,7 +4,7 @@ import json { Json }
 import tasks
 import time
 import web
-import ./licenses { License, Period, Repertoire, Territory, Use }
+import ./licenses { License, Period, Repertoire, Territory, Use, last_day }
 import ./servers
 import ./shares { OwnerId }
 
@@ -29,7 +29,20 @@ data LicenseRecord {
 
 LicenseRecord is Json { permits as "uses" }
 
+// Whether the license grants just what the record does.
+spec fn LicenseRecord.describes(self, license: License) -> Bool {
+  license.owner == @owner
+    and license.repertoire == @works
+    and license.permits == @permits
+    and license.territory == @countries
+    and license.period.first == @from.day_number()
+    and @until is some(until)
+    and license.period.last == if until is some(end) { end.day_number() } else { last_day }
+}
+
 fn LicenseRecord.license(self) -> License {
+  claim if succeeds { @describes(result) }
+
   until = @until else fail error.other("license {@id} doesn't say when it ends")
   period = Period.of(@from, until) else fail error.other("license {@id} ends before it begins")
   License { owner: @owner, repertoire: @works, permits: @permits, territory: @countries, period }
@@ -37,6 +50,11 @@ fn LicenseRecord.license(self) -> License {
 
 fn Agency.licenses_from(self, owner: OwnerId) -> List<License> {
   claim if succeeds { servers.get never failed }
+  claim if succeeds {
+    last servers.all_pages<LicenseRecord> returned all
+      and result.size == all.size
+      and every at, record in all { record.describes(result[at]) }
+  }
 
   records = servers.all_pages("/licenses?owner={Str(owner)}", address => {
     body = servers.get<json.RawJson>(@api, address)

@@ -21,6 +21,10 @@ data SearchPage is Json { works: List<Listing>, next: Text? }
 // Reads every page, since a second work with the title may be on the last one.
 pub fn Registry.search(self, title: Str) -> List<Listing> {
   claim if succeeds { servers.get never failed }
+  claim if succeeds {
+    last servers.all_pages<Listing> returned all
+      and every listing: Listing { result.has(listing) == all.has(listing) }
+  }
 
   found = servers.all_pages("/works?title={unicode.nfc(title)}", address => {
     page = servers.get<SearchPage>(@api, address)
@@ -44,10 +48,25 @@ data WorkRecord is Json {
 
 type Lookup = found(Work) | missing | unreadable(Text)
 
+// Whether the work is just as the record describes it.
+spec fn WorkRecord.describes(self, work: Work) -> Bool {
+  work.title == @title
+    and work.other_titles == @other_titles
+    and work.kind == @kind
+    and work.sources == @contains
+    and work.ownership.holds_just(@shares)
+}
+
 // A bad record holds up only the songs that need it. A server that fails stops the whole check.
 fn Registry.look_up(self, id: WorkId) -> Lookup {
   claim if succeeds {
     every servers.get failed e { e.cause is :missing }
+  }
+
+  claim if succeeds and result is :found(work) {
+    any json.decode_strict<WorkRecord> returned record {
+      record.id == id and record.describes(work)
+    }
   }
 
   address: Url = "/works/{web.path_safe(Str(id))}"

@@ -31,13 +31,41 @@ pub fn get<T: Json + Owned>(api: web.Client, address: Url) -> T {
 
 // Collects a list that comes in pages. `fetch` is given the address of one, and returns its items
 // and the cursor of the next.
-pub fn all_pages<T: Owned, E>(first: Url, fetch: fn(Url) -> (List<T>, Text?) fails E) -> List<T> {
+pub fn all_pages<T: Owned + Equal + Copy>(
+  first: Url,
+  fetch: fn(Url) -> (List<T>, Text?) fails error.Error,
+) -> List<T> {
+  // It goes on to the last page, and keeps all that's on each of them and nothing else.
+  claim if succeeds { last read_page<T> returned final and final.1 is none }
+  claim if succeeds {
+    every read_page<T> returned page { page.0.all(item => result.has(item)) }
+  }
+
+  claim if succeeds {
+    every item in result {
+      any read_page<T> returned page { page.0.has(item) }
+    }
+  }
+
   var items = List<T>(), seen = Set<Text>(), address = first
   loop {
-    (page, next) = fetch(address)
+    invariant every read_page<T> returned page { page.0.all(item => items.has(item)) }
+    invariant every item in items {
+      any read_page<T> returned page { page.0.has(item) }
+    }
+
+    (page, next) = read_page(address, fetch)
     items.append(page)
     cursor = next else return items
     if not seen.add(cursor) { fail error.new(502, "its pages go around in a circle") }
     address = first.add_query_param("after", cursor)
   }
+}
+
+// A claim can name the calls of a function, but not those of a parameter.
+fn read_page<T: Owned>(
+  address: Url,
+  fetch: fn(Url) -> (List<T>, Text?) fails error.Error,
+) -> (List<T>, Text?) {
+  fetch(address)
 }

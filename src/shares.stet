@@ -67,10 +67,7 @@ pub type Ownership {
 // Returns none if the numbers are too large to add exactly.
 pub fn Ownership.of(stakes: [Stake]) -> Ownership? {
   // Every owner keeps exactly the share that the registry states.
-  claim if result is some(ownership) {
-    ownership.shares.size == stakes.size
-      and every at, stake in stakes { is_same_share(ownership.shares[at], ownership.whole, stake) }
-  }
+  claim if result is some(ownership) { ownership.holds_just(stakes) }
 
   whole = try common_denominator(stakes)
   var shares = List<Share>(), claimed: Count = 0
@@ -81,6 +78,11 @@ pub fn Ownership.of(stakes: [Stake]) -> Ownership? {
   }
 
   Ownership { whole, shares, claimed }
+}
+
+pub spec fn Ownership.holds_just(self, stakes: [Stake]) -> Bool {
+  @shares.size == stakes.size
+    and every at, stake in stakes { is_same_share(@shares[at], @whole, stake) }
 }
 
 spec fn is_same_share(share: Share, whole: Int, stake: Stake) -> Bool {
