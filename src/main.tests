@@ -199,7 +199,8 @@ test "an answer that may be partial clears nothing, even if its JSON is whole" {
 }
 
 test "a call that fails or hangs is tried four times" {
-  behavior = each(Behavior { response: :status(500) }, Behavior { delay: 11s })
+  behavior =
+    each(Behavior { response: :status(each(429, 500, 502, 503, 504)) }, Behavior { delay: 11s })
   with_servers(() => {
     set_peer_behavior("registry", behavior)
     since = checkpoint()

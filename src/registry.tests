@@ -78,6 +78,9 @@ test "a bad record is set aside, with the reason" {
     (`"1/1"`, `1`, "shares[0].share"),
     (`"contains": [],`, "", "contains"),
     (`"contains": []`, `"contains": null`, "contains"),
+    (`"shares": [`, `"shares": null, "more": [`, "shares"),
+    (`"contains": []`, `"contains": ["other"], "contains": []`, "contains"),
+    (`"year": 2020`, `"other_titles": null`, "other_titles"),
     (`"medley"`, `"sample"`, "kind"),
     (`"song"`, `"other"`, "answered with other"),
     (

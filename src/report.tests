@@ -1,7 +1,9 @@
 import ./clearance { Records }
 import ./licenses { License, Use }
 import ./samples { blanket, catalog_of, country, work }
+import ./shares { Fraction, Owner, Ownership, Stake }
 import ./titles { Match }
+import ./works { Work }
 
 // Checks streaming and keeping in three countries. Every song is called 봄날.
 fn report_on(catalog: Catalog, held: [License], identities: [Match]) -> Text {
@@ -60,6 +62,49 @@ test "a report has the table, the questions and the owners" {
         keep in KR US (first unlicensed on 1970-01-01)
 
     """
+}
+
+test "each reason for a review is put in its own words" {
+  catalog = catalog_of([
+    ("W1", work("ann=1/3")),
+    ("W2", work("ann=100%", :medley)),
+    ("W3", work("ann=100%", :arrangement, "W3")),
+  ])
+  (identity, reason): (Match, Text) = each(
+    (:work("W1"), "A Song (W1) has an owner missing: its shares total 1/3."),
+    (
+      :work("W2"),
+      "A Song (W2) is a medley or an arrangement, but the registry doesn't say of what.",
+    ),
+    (:work("W3"), "A Song (W3) is registered as being made from itself."),
+    (:work("W4"), "W4 has a record that can't be used: no shares."),
+    (
+      :doubt(:not_found([Listing { id: "W5", title: "봄 날" }])),
+      "No registered work has exactly this title. To choose one, put its title and work_id in the list:\n    W5: 봄 날",
+    ),
+  )
+  unreadable = Map.of_pairs([(WorkId("W4"), Text("no shares"))])
+  report = report_on(Catalog { ..catalog, unreadable }, [], [identity])
+  expect report.contains("For a person to decide\n1. 봄날\n  {reason}\n\n")
+}
+
+test "an owner's contacts are gathered from all the works that they're asked about" {
+  var catalog = Catalog {}
+  contacts: [(Str, Text?)] = [("W1", none), ("W2", "a@example.com"), ("W3", "b@example.com")]
+  for (id, contact) in contacts {
+    stake = Stake {
+      owner: Owner { id: "ann", name: "Ann", contact },
+      share: Fraction { numerator: 1, denominator: 1 },
+    }
+
+    catalog.works[WorkId(id)] = Work {
+      ..work(""),
+      ownership: Ownership.of([stake]) else panic("small shares"),
+    }
+  }
+
+  report = report_on(catalog, [], [:work("W1"), :work("W2"), :work("W3"), :work("W2")])
+  expect report.contains("\nAnn (ann), a@example.com, b@example.com\n")
 }
 
 test "text from a server can't forge a line or drive the terminal" {

@@ -9,6 +9,10 @@ test "a list can have only titles, and a song can be sung twice" {
   expect parse("title\nRain\n\nRain").map(song => song.title) == ["Rain", "Rain"]
 }
 
+test "no song is left out of a long list" {
+  expect parse("title\n" + "Rain\n".repeat(10_000)).size == 10_000
+}
+
 test "a list with a mistake is refused, so that no song is left out unnoticed" {
   expect parse("Rain\nSnow\n") fails Mistake.no_title_column
   expect parse("") fails Mistake.no_title_column
