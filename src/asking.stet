@@ -145,12 +145,10 @@ pub proof fn nobody_is_forgotten(
   if records.check_list(songs, needs) returns findings {
     if songs.find(:work(line[0])) is some(song) and needs.find(need) is some(at) {
       gaps = findings[song].answers[at].gaps
-      prove gaps.any(gap => gap.owner == owner and gap.work == line[line.size - 1])
       if gaps.first_where(gap => gap.owner == owner and gap.work == line[line.size - 1])
           is some(gap) {
         ask = Ask { gap, use: need.use, country: need.country }
         prove has_gap(findings[song], ask)
-        if requests(findings) returns asked { prove asks_for(asked, ask) }
       }
     }
   }

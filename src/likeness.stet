@@ -162,8 +162,10 @@ pub fn are_alike(a: [Sign], b: [Sign]) -> Bool {
   start = Place { in_a: 0, in_b: 0 }
   end = Place { in_a: a.size, in_b: b.size }
   reached = graph.reachable([start], place => next_places(a, b, place))
-  prove is_closed(a, b, reached)
-  prove is_in_order(a, b, reached.keys())
+
+  // The search misses no step, so any shared reading takes it to the end. And it makes none up, so
+  // the way to the end is a shared reading.
+  prove is_closed(a, b, reached) and is_in_order(a, b, reached.keys())
   prove every letters: List<Sign> {
     if reads_as(a, 0, letters) and reads_as(b, 0, letters) { reached.has(end) }
   } by {

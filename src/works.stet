@@ -146,10 +146,7 @@ pub fn Catalog.circular_work(self, ids: [WorkId]) -> WorkId? {
   }
 
   var done = Set<WorkId>()
-  for at, start in ids {
-    invariant has_no_circle(self, done)
-    invariant every id in ids[..at] { done.has(id) }
-
+  for start in ids {
     if @circle_from(start, edit done) is some(id) { return id }
   }
 

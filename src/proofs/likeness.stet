@@ -70,7 +70,6 @@ proof fn leads_back(a: [Sign], b: [Sign], order: [Place], at: Int, letters: [Sig
     if from.in_a == place.in_a or from.in_b == place.in_b {
       leads_back(a, b, order, earlier, letters)
     } else {
-      prove ([a[from.in_a]] + letters)[1..] == letters
       leads_back(a, b, order, earlier, [a[from.in_a]] + letters)
     }
   }
@@ -81,10 +80,7 @@ proof fn reads_up_to(title: [Sign], at: Int, end: Int, rest: [Sign]) {
   claim reads_as(title, at, letters_of(title[at..end]) + rest)
   decreases end - at
 
-  if at < end {
-    reads_up_to(title, at + 1, end, rest)
-    prove title[at..end] == [title[at]] + title[at + 1..end]
-  }
+  if at < end { reads_up_to(title, at + 1, end, rest) }
 }
 
 proof fn reads_in_full(title: [Sign], at: Int) {
