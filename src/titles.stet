@@ -1,7 +1,9 @@
 // Decides which registered work a planned song is. It never guesses.
 import json { Json }
 import ./licenses { WorkId }
-import ./likeness { are_alike, could_be_confused, exact_key, spelling }
+import ./likeness {
+  Sign, are_alike, could_be_confused, exact_key, only_letters_tell_apart, spelling,
+}
 import ./works { Catalog }
 
 // A result of searching the registry.
@@ -35,14 +37,12 @@ fn is_titled(title: Str, main_title: Str, other_titles: [Text]) -> Bool {
   exact_key(main_title) == key or other_titles.any(other => exact_key(other) == key)
 }
 
-fn Listing.could_be(self, title: Str) -> Bool {
+// `planned` is the spelling of a title in the song list.
+fn Listing.could_be(self, planned: [Sign]) -> Bool {
   claim result
-    == (could_be_confused(spelling(title), spelling(@title))
-      or any other in @other_titles { could_be_confused(spelling(title), spelling(other)) })
-  claim if is_titled(title, @title, @other_titles) { result }
+    == (could_be_confused(planned, spelling(@title))
+      or any other in @other_titles { could_be_confused(planned, spelling(other)) })
 
-  planned = spelling(title)
-  proof likeness.only_letters_tell_apart(planned, planned)
   are_alike(planned, spelling(@title))
     or @other_titles.any(other => are_alike(planned, spelling(other)))
 }
@@ -54,14 +54,14 @@ pub fn match_title(title: Str, listings: [Listing]) -> Match {
       listing => listing.id == id and is_titled(title, listing.title, listing.other_titles)
     )
       and every listing in listings {
-        if listing.could_be(title) { listing.id == id }
+        if listing.could_be(spelling(title)) { listing.id == id }
       }
   }
 
   // A work that has the title and no rival is always picked.
   claim every only in listings {
     if is_titled(title, only.title, only.other_titles) and every listing in listings {
-      if listing.could_be(title) { listing.id == only.id }
+      if listing.could_be(spelling(title)) { listing.id == only.id }
     } {
       result == :work(only.id)
     }
@@ -74,12 +74,21 @@ pub fn match_title(title: Str, listings: [Listing]) -> Match {
     }
   }
 
-  // The person is shown every work that the title could mean.
-  claim if result is :doubt(:ambiguous(shown)) {
-    every listing in listings { shown.has(listing) == listing.could_be(title) }
+  // Nor are two that have it in another case or encoding, or among their other titles.
+  claim if result is :work(id) {
+    every listing in listings {
+      if is_titled(title, listing.title, listing.other_titles) { listing.id == id }
+    }
   }
 
-  candidates = listings.filter(listing => listing.could_be(title))
+  // The person is shown every work that the title could mean.
+  claim if result is :doubt(:ambiguous(shown)) {
+    every listing in listings { shown.has(listing) == listing.could_be(spelling(title)) }
+  }
+
+  planned = spelling(title)
+  proof only_letters_tell_apart(planned, planned)
+  candidates = listings.filter(listing => listing.could_be(planned))
   if candidates.any(candidate => candidate.id != candidates[0].id) {
     return :doubt(:ambiguous(candidates))
   }
