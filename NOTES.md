@@ -4,6 +4,7 @@
 - **Which servers?** The spec names no registry and no license server, so the program defines a small JSON API for each, in API.md. A real registry will need an adapter.
 - **What does "offered" mean?** It's taken as a third use, beside streaming and keeping: offering the recording as a download or a release. No use implies another.
 - **What about works in the public domain?** The spec clears only licensed shares, so a work with no owners goes to a person. To clear one, the registry can list an owner such as "Public domain", and the agency can record a license from it for the countries where that's true.
+- **Is "봄날 - Live" a rival of "봄날"?** It's taken not to be, and nor is "봄날 ~Live~" or "봄날 feat. Mina". Only words in brackets can be left out when titles are compared, since otherwise "Rain" would be ambiguous beside "Rain, Again".
 - **Whose calendar?** Dates are compared as they're written, with no time zones. A show that runs past midnight, or falls on another date abroad, needs a run for each date.
 - **Can shares differ by country, or a license cover part of a share?** Both are taken not to happen. A license covers all that the registry says its owner has today.
 
@@ -24,5 +25,6 @@
 - A `work_id` goes to a person if that work doesn't have the title beside it.
 - Licenses from one owner join up, as renewals do, if no day is left between them.
 - The owners of a song that's under review are listed to ask meanwhile, except for an overclaimed work, or a song that isn't identified. An owner of 0% is never asked.
+- Only the status 200 is an answer. Any other 2xx, such as 206 (partial content), stops the run.
 - A license that can't be fully understood stops the run, as a failed server does.
 - A list with no songs, or a row with no title, is refused. Blank rows are skipped, and songs are numbered without them.

@@ -36,13 +36,38 @@ The list is a UTF-8 CSV file with a `title` column. To settle an ambiguous title
 It exits with 0 if everything is cleared, 1 if something isn't, 2 for a mistake in the command, the settings or the list, 3 if a server failed (and then prints no report), and 4 if the report couldn't be written.
 
 ## What's proved, and what's tested
-Proved, for any works and licenses once they've been read:
-- A song is cleared only if, for it and every work inside it at any depth, the registered shares total exactly the whole and so do the licensed ones. A share is licensed only if its owner's licenses name the work, the use and the country on every day that's needed.
-- If all that's so, the song is cleared, unless its registration is circular or has a medley or an arrangement of nothing.
-- If an owner of any work in a song has allowed only streaming, the song is never cleared to keep or offer.
-- A song with an overclaimed work anywhere inside it goes to a person.
-- If the search finds two works with the very title that was planned, neither is picked, and a song with no work picked goes to a person.
-- For each identified song, use and country, the owners to ask are exactly those with an unlicensed share in the works that were found inside it, apart from overclaimed works.
-- Putting a work's shares over one denominator changes none of them.
+The proofs start from the options, the list's songs and the servers' answers once those have been parsed, and stop before the report is printed. They cover the runs that finish: nothing proves that the program ends or never panics.
 
-Only tested: which titles count as alike, that no unrelated work is counted as inside a song, finding circular registrations, reading the options, the list and the servers' answers, gathering the owners of the whole list, and printing the report. So is the rule that a failing server gets nothing cleared, with simulated errors, hangs and lost replies. The built program is also compared with a plain model on 150 random registries, and run on a list of 1,000 medleys and on one that's 1,000 levels deep.
+### Proved
+**Clearing a song**
+- A song is cleared only if, for it and every work inside it at any depth, the registered shares total exactly the whole and so do the licensed ones. A share is licensed only if its owner's licenses name the work, the use and the country on every day that's needed.
+- If all that's so for an identified song, it's cleared, unless a work in it is made from itself or is a medley or an arrangement of nothing. No unrelated work can hold it up.
+- If an owner of more than 0% of any work in a song has allowed only streaming, the song is never cleared to keep or offer.
+- A song goes to a person if a work anywhere inside it is overclaimed or is made from itself.
+
+**Titles**
+- A search picks a work only if it has the planned title, and no other work that was found has a title that could be confused with it. A work that has the title and no such rival is always picked.
+- Two titles could be confused just if they have the same letters and digits once some of their parts in brackets are left out. So spacing, punctuation and an added part in brackets never tell two titles apart. Which characters are letters or brackets, and ignoring case and Unicode form, are only tested.
+- A `work_id` is refused just if that work's record doesn't have the title beside it, as its main title or another.
+- A song with no work picked goes to a person.
+
+**Owners to ask**
+- For the whole list, an owner is asked about a work, a use and a country just if they have an unlicensed share of that work, it's inside an identified song, and it isn't overclaimed. The day given is the first unlicensed one, and the songs named are just those that wait for it.
+
+**What's checked, and the exit code**
+- Every song that was read is checked for just the uses, countries and days that the options ask for. There's always at least one song, one use and one country.
+- Apart from `--help`, the program exits with 0 just if all of those are cleared and the report was written.
+
+**The servers**
+- Only a 200 is taken as an answer. If a call fails, other than with a work that the registry doesn't have, there's no report.
+- A search and an owner's licenses are read up to the last page, and nothing on a page is dropped.
+- A work keeps the titles, kind, sources and exact shares of its record, and a license grants just what its record does.
+
+### Only tested
+- Parsing the options, the list, the servers' JSON and a share such as `12.5%`, and that a valid command is accepted.
+- The addresses that are called, retries, the limit of eight calls at once, fetching each work inside a song, and filing each answer under its work or owner.
+- Printing the report, including each owner's share and contacts.
+
+Besides examples, the tests simulate errors, hangs and lost replies, and spoil each of the demo's calls in turn on real sockets. They compare the built program with plain models on 150 random registries and 150 random sets of titles, and run it on a list of 1,000 medleys and on one that's 1,000 levels deep.
+
+Nothing can check that the registry's search returned every rival title, or that a server which answers 200 and names no next page has sent all that it has.
