@@ -56,7 +56,7 @@ The proofs start from the options, the list's songs and the servers' answers onc
 
 **What's checked, and the exit code**
 - Every song that was read is checked for just the uses, countries and days that the options ask for. There's always at least one song, one use and one country.
-- Apart from `--help`, the program exits with 0 just if all of those are cleared and the report was written.
+- Once its options have been parsed, the program exits with 0 just if all of those are cleared and the report was written.
 
 **The servers**
 - Only a 200 is taken as an answer. If a call fails, other than with a work that the registry doesn't have, there's no report.

@@ -57,6 +57,10 @@ fn Agency.licenses_from(self, owner: OwnerId) -> List<License> {
   }
 
   records = servers.all_pages("/licenses?owner={Str(owner)}", address => {
+    claim if succeeds {
+      last json.decode_strict<LicensePage> returned sent and result == (sent.licenses, sent.next)
+    }
+
     body = servers.get<json.RawJson>(@api, address)
 
     // An unknown field is refused, because it might restrict the license or revoke it.

@@ -58,6 +58,8 @@ fn connect() -> (Registry, Agency) {
 }
 
 fn read_songs(list: cli.File) -> List<Song> {
+  claim if succeeds { last song_list.parse returned parsed and result == parsed }
+
   bytes = io.read(list.path()) catch e { fail Failure.bad_input("{e}") }
   song_list.parse(bytes) catch e { fail Failure.bad_input("{list}: {e}") }
 }

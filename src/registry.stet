@@ -27,6 +27,10 @@ pub fn Registry.search(self, title: Str) -> List<Listing> {
   }
 
   found = servers.all_pages("/works?title={unicode.nfc(title)}", address => {
+    claim if succeeds {
+      last servers.get<SearchPage> returned sent and result == (sent.works, sent.next)
+    }
+
     page = servers.get<SearchPage>(@api, address)
     (page.works, page.next)
   })
