@@ -166,6 +166,7 @@ fn run(options: Options) -> Bool {
 
 fn main() -> u8 {
   // Unless it only prints its usage, as for --help, it exits with 0 just if everything is cleared.
+  claim cli.read<Options> called
   claim if cli.read<Options> returned _ {
     (result == 0) == (run returned true) and (result == 1) == (run returned false)
   }
