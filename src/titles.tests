@@ -29,6 +29,17 @@ test "works that could be confused go to a person, even if just one has the exac
   expect match_title("봄날", found) == :doubt(:ambiguous(found))
 }
 
+test "a letter that's typed as punctuation doesn't hide a rival" {
+  (planned, rival) = each(
+    ("봄날 - 겨울", "봄날 ㅡ 겨울"),
+    ("봄날 | 겨울", "봄날ㅣ겨울"),
+    ("桜 -SAKURA-", "桜 ーSAKURAー"),
+    ("Hawai'i", "Hawai\u{2bb}i"),
+  )
+  found = [listing("1", planned), listing("2", rival)]
+  expect match_title(planned, found) == :doubt(:ambiguous(found))
+}
+
 test "words in brackets may be part of a rival's title" {
   found = [listing("1", "I Want You Back"), listing("2", "I Want You (Back)")]
   expect match_title(found[each(0, 1)].title, found) == :doubt(:ambiguous(found))
