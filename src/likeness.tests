@@ -86,3 +86,18 @@ test "no punctuation, space or invisible character in Unicode tells two titles a
     }
   }
 }
+
+// Unicode calls these letters, but they look like dashes, bars, dots and apostrophes.
+test "no stroke that belongs to no alphabet, and no loose Hangul stroke, tells two titles apart" {
+  for code in 0..0x20000 {
+    character = Char.of(u32(code)) else continue
+    is_stroke = "ㅡㅣㆍ".chars.any(stroke => exact_key("{stroke}") == exact_key("{character}"))
+      or (unicode.category(character).label == "Lm" and unicode.script(character) == :common)
+    if is_stroke { expect alike("봄{character}날", "봄-날") }
+  }
+}
+
+test "a Hangul stroke still counts as a vowel" {
+  expect alike("ㅋㅡ ㅋㅣ", "ㅋ ㅡ ㅋ ㅣ")
+  expect not alike("비", each("ㅂ", "브"))
+}
