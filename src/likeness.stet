@@ -23,11 +23,12 @@ fn sign(character: Char) -> Sign {
     ')' | ']' => :closes(:plain)
     '<' | '«' | '‹' | '≪' => :opens(:angle)
     '>' | '»' | '›' | '≫' => :closes(:angle)
-    // Unicode calls these letters, but they're typed as an apostrophe and as a middle dot (ㆍ).
-    '\u{2bc}' | '\u{119e}' => :filler
+    '\u{119e}' => :filler  // Unicode calls ㆍ a letter, but it's typed as a middle dot.
     else => match unicode.category(character) {
       :open_punctuation => :opens(:other)
       :close_punctuation => :closes(:other)
+      // These belong to no alphabet, and are typed as apostrophes and dashes, as ʻ and ー are.
+      :modifier_letter if unicode.script(character) == :common => :filler
       else => if is_visible_letter(character) { :letter(character) } else { :filler }
     }
   }
@@ -43,7 +44,10 @@ fn is_visible_letter(character: Char) -> Bool {
 pub fn spelling(title: Str) -> List<Sign> {
   var signs = List<Sign>()
   for character in exact_key(title).chars {
-    if unicode.script(character) == :hangul {
+    if character is '\u{1173}' | '\u{1175}' {
+      // A loose ㅡ or ㅣ is either a vowel, or a dash or a bar. So it may be read or left out.
+      signs.extend([:opens(:other), :letter(character), :closes(:other)])
+    } else if unicode.script(character) == :hangul {
       for jamo in unicode.nfd("{character}").chars { signs.push(sign(jamo)) }
     } else {
       signs.push(sign(character))
