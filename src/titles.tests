@@ -40,6 +40,11 @@ test "a letter that's typed as punctuation doesn't hide a rival" {
   expect match_title(planned, found) == :doubt(:ambiguous(found))
 }
 
+test "a Turkish title in capitals is a rival" {
+  found = [listing("1", "Işık"), listing("2", "IŞIK")]
+  expect match_title(found[each(0, 1)].title, found) == :doubt(:ambiguous(found))
+}
+
 test "words in brackets may be part of a rival's title" {
   found = [listing("1", "I Want You Back"), listing("2", "I Want You (Back)")]
   expect match_title(found[each(0, 1)].title, found) == :doubt(:ambiguous(found))
