@@ -97,6 +97,16 @@ test "no stroke that belongs to no alphabet, and no loose Hangul stroke, tells t
   }
 }
 
+test "no letter in Unicode is told apart from its capital or its small form" {
+  for code in 0..0x20000 {
+    character = Char.of(u32(code)) else continue
+    title = "a{character}b"
+    for other in [unicode.upper("{character}"), unicode.lower("{character}")] {
+      if other != "{character}" { expect alike(title, "a{other}b") }
+    }
+  }
+}
+
 test "a Hangul stroke still counts as a vowel" {
   expect alike("ㅋㅡ ㅋㅣ", "ㅋ ㅡ ㅋ ㅣ")
   expect not alike("비", each("ㅂ", "브"))
