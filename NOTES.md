@@ -20,7 +20,7 @@
 - Shares are never rounded. Three shares of 33.33% leave an owner missing, and the song goes to a person.
 - A medley or an arrangement needs its own shares to total the whole, as well as its originals'.
 - A song also goes to a person if a work in it is missing from the registry, is made from itself, is a medley or an arrangement of nothing, or has a record that can't be used. That includes shares too large or too fine to add in 64 bits. The other songs are still checked.
-- Titles match whatever their case, the length of their spaces or their Unicode form, and a work's other titles count too.
+- Titles match whatever their case, the length of their spaces or their Unicode form, and a work's other titles count too. Turkish's ı and İ are only taken as close to I and i, so a title that differs in those goes to a person.
 - A title is ambiguous if another work's differs from it only in spacing, punctuation or parts in brackets of any kind, such as ( ), < > or 【 】. Each part may be read or left out, so "I Want You (Back)" could be "I Want You Back" or "I Want You". A bracket that's never closed runs to the end. A work whose title is only close is never picked.
 - Letters that are often typed as punctuation, such as ㅡ, ㅣ, ㆍ, ー and ʻ, don't tell titles apart. So ビール is ambiguous beside ビル.
 - A `work_id` goes to a person if that work doesn't have the title beside it.

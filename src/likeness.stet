@@ -24,6 +24,7 @@ fn sign(character: Char) -> Sign {
     '<' | '«' | '‹' | '≪' => :opens(:angle)
     '>' | '»' | '›' | '≫' => :closes(:angle)
     '\u{119e}' => :filler  // Unicode calls ㆍ a letter, but it's typed as a middle dot.
+    'ı' => :letter('i')    // Turkish's ı has the capital I, which case folding pairs with i.
     else => match unicode.category(character) {
       :open_punctuation => :opens(:other)
       :close_punctuation => :closes(:other)
