@@ -9,7 +9,8 @@ with scenarios
 // ## The fake servers
 // "Medley" (M) contains Ann's "Spring" (S), and Bo arranged it. Two works are called "Rain", and
 // the second is on the search's second page. Each work's other title is its title and "Song". Ann
-// allows only streaming, and Bo allows everything.
+// allows only streaming, and Bo allows everything. The search for "Hail" is out of date, and finds
+// the first "Rain".
 
 // A call to `odd_route` gets its usual body, but with `odd_status`.
 shared type Servers { odd_route: List<Text> = [], odd_status: Int = 200 }
@@ -48,6 +49,7 @@ fn registry_body(request: PeerRequest) -> Text? {
       ("Medley", _) => `{"works": [{"id": "M", "title": "Medley"}]}`
       ("Rain", false) => `{"works": [{"id": "R1", "title": "Rain"}], "next": "2"}`
       ("Rain", true) => `{"works": [{"id": "R2", "title": "Rain"}]}`
+      ("Hail", _) => `{"works": [{"id": "R1", "title": "Hail"}]}`
       else => `{"works": []}`
     }
     ["GET", "works", "M"] => work_body("M", "Medley", "medley", `["S"]`, "bo")
@@ -149,6 +151,15 @@ test "a work_id can stand beside one of the work's other titles" {
   with_servers(() => {
     write_file("other.csv", "title,work_id\nRain Song,R1\n")
     expect run_command("other.csv --date 2027-02-14 --countries KR --uses stream").exit_code == 0
+  })
+}
+
+test "a work that the search found isn't cleared if its own record has another title" {
+  with_servers(() => {
+    write_file("hail.csv", "title\nHail\n")
+    result = run_command("hail.csv --date 2027-02-14 --countries KR --uses stream")
+    expect result.exit_code == 1 and not result.stdout.contains("cleared")
+    expect result.stdout.contains("1. Hail\n  The search found R1, but that work is Rain.\n")
   })
 }
 
