@@ -70,6 +70,15 @@ fn identify(rights: Registry, songs: [Song]) -> (List<Match>, Catalog) {
     Registry.search never failed and Registry.catalog never failed
   }
 
+  // However its work was found, no song is checked against a record that lacks its title.
+  claim if succeeds {
+    every at, song in songs {
+      if result.0[at] is :work(id) and result.1.works.get(id) is some(work) {
+        titles.is_titled(song.title, work.title, work.other_titles)
+      }
+    }
+  }
+
   claim if succeeds {
     result.0.size == songs.size and every at, song in songs {
       if song.work_id is some(id) { result.0[at] == titles.match_id(song.title, id, result.1) }

@@ -28,7 +28,7 @@ pub type Doubt =
   | wrong_title(WorkId, Text)  // The list gives the id of a work that has this other title.
 
 // Whether the work has this title, as its main one or as another.
-fn is_titled(title: Str, main_title: Str, other_titles: [Text]) -> Bool {
+pub fn is_titled(title: Str, main_title: Str, other_titles: [Text]) -> Bool {
   claim result
     == (exact_key(main_title) == exact_key(title)
       or any other in other_titles { exact_key(other) == exact_key(title) })
