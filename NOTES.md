@@ -23,7 +23,7 @@
 - Titles match whatever their case, the length of their spaces or their Unicode form, and a work's other titles count too. Turkish's ı and İ are only taken as close to I and i, so a title that differs in those goes to a person.
 - A title is ambiguous if another work's differs from it only in spacing, punctuation or parts in brackets of any kind, such as ( ), < > or 【 】. Each part may be read or left out, so "I Want You (Back)" could be "I Want You Back" or "I Want You". A bracket that's never closed runs to the end. A work whose title is only close is never picked.
 - Letters that are often typed as punctuation, such as ㅡ, ㅣ, ㆍ, ー and ʻ, don't tell titles apart. So ビール is ambiguous beside ビル.
-- A `work_id` goes to a person if that work doesn't have the title beside it.
+- A song goes to a person if its work's own record doesn't have the planned title, whether the work came from a `work_id` or from the search.
 - Licenses from one owner join up, as renewals do, if no day is left between them.
 - The owners of a song that's under review are listed to ask meanwhile, except for an overclaimed work, or a song that isn't identified. An owner of 0% is never asked.
 - Only the status 200 is an answer. Any other 2xx, such as 206 (partial content), stops the run.

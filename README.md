@@ -46,9 +46,9 @@ The proofs start from the options, the list's songs and the servers' answers onc
 - A song goes to a person if a work anywhere inside it is overclaimed or is made from itself.
 
 **Titles**
-- A search picks a work only if it has the planned title, and no other work that was found has a title that could be confused with it. A work that has the title and no such rival is always picked.
+- A search picks a work only if it has the planned title, and no other work that was found has a title that could be confused with it. A work that has the title and no such rival is picked.
 - Two titles could be confused just if they have the same letters and digits once some of their parts in brackets are left out. So spacing, punctuation and an added part in brackets never tell two titles apart. Which characters are letters or brackets, and ignoring case and Unicode form, are only tested.
-- A `work_id` is refused just if that work's record doesn't have the title beside it, as its main title or another.
+- A work that was picked, by a search or by a `work_id`, is refused just if its own record doesn't have the planned title, as its main title or another.
 - A song with no work picked goes to a person.
 
 **Owners to ask**

@@ -64,11 +64,34 @@ fn read_songs(list: cli.File) -> List<Song> {
   song_list.parse(bytes) catch e { fail Failure.bad_input("{list}: {e}") }
 }
 
+// Returns the work that the list gives for each song, or else what the search makes of its title.
+fn pick(rights: Registry, songs: [Song]) -> List<Match> {
+  claim if succeeds { Registry.search never failed }
+  claim if succeeds {
+    result.size == songs.size and every at, song in songs {
+      if song.work_id is some(id) { result[at] == :work(id) }
+    }
+  }
+
+  claim if succeeds {
+    every at, song in songs {
+      if song.work_id is none {
+        any Registry.search(_, title) returned listings {
+          title == song.title and result[at] == titles.match_title(title, listings)
+        }
+      }
+    }
+  }
+
+  tasks.map(songs, max_tasks: servers.calls_at_once, song => {
+    if song.work_id is some(id) { return :work(id) }
+    titles.match_title(song.title, rights.search(song.title))
+  })
+}
+
 // Returns which work each song is, and the catalog of those works and all that they contain.
 fn identify(rights: Registry, songs: [Song]) -> (List<Match>, Catalog) {
-  claim if succeeds {
-    Registry.search never failed and Registry.catalog never failed
-  }
+  claim if succeeds { pick never failed and Registry.catalog never failed }
 
   // However its work was found, no song is checked against a record that lacks its title.
   claim if succeeds {
@@ -80,29 +103,22 @@ fn identify(rights: Registry, songs: [Song]) -> (List<Match>, Catalog) {
   }
 
   claim if succeeds {
-    result.0.size == songs.size and every at, song in songs {
-      if song.work_id is some(id) { result.0[at] == titles.match_id(song.title, id, result.1) }
-    }
+    last pick(_, listed) returned found
+      and listed == songs
+      and result.0.size == songs.size
+      and every at, song in songs { result.0[at] == found[at].confirmed(song.title, result.1) }
   }
 
-  claim if succeeds {
-    every at, song in songs {
-      if song.work_id is none {
-        any Registry.search(_, title) returned listings {
-          title == song.title and result.0[at] == titles.match_title(title, listings)
-        }
-      }
-    }
-  }
-
-  var matches: List<Match> = tasks.map(songs, max_tasks: servers.calls_at_once, song => {
-    if song.work_id is some(id) { return :work(id) }
-    titles.match_title(song.title, rights.search(song.title))
-  })
-
-  catalog = rights.catalog(matches.filter_map(found => found.work_id()))
+  picked = pick(rights, songs)
+  catalog = rights.catalog(picked.filter_map(found => found.work_id()))
+  var matches = List<Match>()
   for at, song in songs {
-    if song.work_id is some(id) { matches[at] = titles.match_id(song.title, id, catalog) }
+    invariant matches.size == at
+    invariant every earlier, found in matches {
+      found == picked[earlier].confirmed(songs[earlier].title, catalog)
+    }
+
+    matches.push(picked[at].confirmed(song.title, catalog))
   }
 
   (matches, catalog)

@@ -74,7 +74,7 @@ fn questions(songs: [Song], findings: [Finding], catalog: Catalog) -> List<Text>
   var lines = List<Text>()
   for at, finding in findings {
     reasons = match finding.identity {
-      :doubt(doubt) => describe_doubt(doubt)
+      :doubt(doubt) => describe_doubt(songs[at], doubt)
       :work(_) => finding.problems.map(problem => {
         "{work_name(catalog, problem.work)} {describe_flaw(problem.flaw)}"
       })
@@ -87,12 +87,15 @@ fn questions(songs: [Song], findings: [Finding], catalog: Catalog) -> List<Text>
   lines
 }
 
-fn describe_doubt(doubt: Doubt) -> List<Text> {
+fn describe_doubt(song: Song, doubt: Doubt) -> List<Text> {
   match doubt {
     :ambiguous(listings) => choices("The title could mean more than one work.", listings)
     :not_found([]) => ["No registered work has this title."]
     :not_found(listings) => choices("No registered work has exactly this title.", listings)
-    :wrong_title(id, title) => ["The list gives the work_id {id}, but that work is {title}."]
+    :wrong_title(id, title) => {
+      source = if song.work_id is none { "The search found" } else { "The list gives the work_id" }
+      ["{source} {id}, but that work is {title}."]
+    }
   }
 }
 

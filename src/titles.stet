@@ -25,7 +25,7 @@ pub fn Match.work_id(self) -> WorkId? {
 pub type Doubt =
   | ambiguous(List<Listing>)
   | not_found(List<Listing>)   // It holds what the search found instead.
-  | wrong_title(WorkId, Text)  // The list gives the id of a work that has this other title.
+  | wrong_title(WorkId, Text)  // The work's own record has this other title.
 
 // Whether the work has this title, as its main one or as another.
 pub fn is_titled(title: Str, main_title: Str, other_titles: [Text]) -> Bool {
@@ -98,8 +98,15 @@ pub fn match_title(title: Str, listings: [Listing]) -> Match {
   :work(chosen.id)
 }
 
-// A person has chosen the work by its id. It still has to have the title, or a slip in typing the
-// id would check another song. If the catalog lacks the work, that's reported as one of its flaws.
+// Whether a person or the search chose the work, its own record has to have the title. Otherwise a
+// slip in typing an id, or a search that's out of date, would check another song.
+pub fn Match.confirmed(self, title: Str, catalog: Catalog) -> Match {
+  claim if self is :work(id) { result == match_id(title, id, catalog) } else { result == self }
+
+  if self is :work(id) { match_id(title, id, catalog) } else { self }
+}
+
+// If the catalog lacks the work, that's reported as one of its flaws.
 pub fn match_id(title: Str, id: WorkId, catalog: Catalog) -> Match {
   claim if catalog.works.get(id) is some(work)
       and not is_titled(title, work.title, work.other_titles) {
