@@ -5,6 +5,11 @@ test "a list saved by a spreadsheet is read in order" {
     == [Song { title: "봄날", work_id: none }, Song { title: "Rain, Again", work_id: WorkId("W7") }]
 }
 
+test "a person's choice isn't lost for a space after the work_id heading" {
+  expect parse("title,work_id{each("\u{a0}", "\u{3000}")}\nRain,W2\n")
+    == [Song { title: "Rain", work_id: WorkId("W2") }]
+}
+
 test "a list can have only titles, and a song can be sung twice" {
   expect parse("title\nRain\n\nRain").map(song => song.title) == ["Rain", "Rain"]
 }
