@@ -10,6 +10,14 @@ test "a person's choice isn't lost for a space after the work_id heading" {
     == [Song { title: "Rain", work_id: WorkId("W2") }]
 }
 
+test "a heading is known by its letters, however it's spaced or typed" {
+  gap = each("", " ", "  ", "_", "-", "\n", "\u{a0}", "\u{3000}", "\u{3164}", "\u{200b}")
+  (title, work, id) =
+    each(("title", "work", "id"), ("Title", "Work", "ID"), ("ＴＩＴＬＥ", "ｗｏｒｋ", "ＩＤ"))
+  expect parse("\"{gap}{work}{gap}{id}{gap}\",\"{gap}{title}{gap}\",title 2,work\nW2,Rain,a,b\n")
+    == [Song { title: "Rain", work_id: WorkId("W2") }]
+}
+
 test "a list can have only titles, and a song can be sung twice" {
   expect parse("title\nRain\n\nRain").map(song => song.title) == ["Rain", "Rain"]
 }
