@@ -28,4 +28,5 @@
 - The owners of a song that's under review are listed to ask meanwhile, except for an overclaimed work, or a song that isn't identified. An owner of 0% is never asked.
 - Only the status 200 is an answer. Any other 2xx, such as 206 (partial content), stops the run.
 - A license that can't be fully understood stops the run, as a failed server does.
+- A column is known by its heading's letters and digits, so `Work ID` and `work-id` are `work_id`.
 - A list with no songs, or a row with no title, is refused. Blank rows are skipped, and songs are numbered without them.
