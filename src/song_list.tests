@@ -18,6 +18,11 @@ test "a heading is known by its letters, however it's spaced or typed" {
     == [Song { title: "Rain", work_id: WorkId("W2") }]
 }
 
+test "the staff's own columns and blank rows don't get a list refused" {
+  saved = each("title,비고,비고\nRain,a,b\n", ",\ntitle,note\nRain,\n", "title,note\nRain,\n \n")
+  expect parse(saved) == [Song { title: "Rain", work_id: none }]
+}
+
 test "a list can have only titles, and a song can be sung twice" {
   expect parse("title\nRain\n\nRain").map(song => song.title) == ["Rain", "Rain"]
 }
