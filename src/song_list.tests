@@ -23,6 +23,29 @@ test "the staff's own columns and blank rows don't get a list refused" {
   expect parse(saved) == [Song { title: "Rain", work_id: none }]
 }
 
+// Each of `columns` and `blanks` says where to add one, and what's in it.
+test "other columns and blank rows change nothing" (
+  columns: List<(u8, u8)>,
+  blanks: List<(u8, u8)>,
+) {
+  var rows: List<List<Text>> = [["title", "work_id"], ["Rain", "W2"], ["봄날", ""]]
+  cells: [Text] = ["", " ", "note", "Note", "비고", "#"]
+  for (place, kind) in columns {
+    for edit row in rows {
+      row.insert(Int(place) % (row.size + 1), cells[Int(kind) % cells.size])
+    }
+  }
+
+  var lines = rows.map(row => row.join(","))
+  empties: [Text] = ["", " ", "\u{3000}", ",", ", ,,"]
+  for (place, kind) in blanks {
+    lines.insert(Int(place) % (lines.size + 1), empties[Int(kind) % empties.size])
+  }
+
+  expect parse(lines.join("\n"))
+    == [Song { title: "Rain", work_id: WorkId("W2") }, Song { title: "봄날", work_id: none }]
+}
+
 test "a list can have only titles, and a song can be sung twice" {
   expect parse("title\nRain\n\nRain").map(song => song.title) == ["Rain", "Rain"]
 }
