@@ -31,20 +31,45 @@ fn column_name(heading: Str) -> Text {
   name
 }
 
-// Columns other than title and work_id are the staff's own, and are ignored.
+// Returns where the column is in the header, which is the current row.
+fn find_column(rows: csv.Reader, name: Str) -> Size? {
+  names = rows.row.map(column_name)
+  if names.count(each => each == name) > 1 {
+    fail csv.ParseError { line: rows.line, kind: :duplicate_column }
+  }
+
+  names.find(name)
+}
+
+// Moves to the next row that isn't blank, and returns whether there is one.
+fn next_row(edit rows: csv.Reader) -> Bool {
+  while rows.next() {
+    if rows.row.any(cell => not unicode.trim(cell).is_empty()) { return true }
+  }
+
+  false
+}
+
+// Columns other than title and work_id are the staff's own, and are ignored. They may share a
+// heading, which csv.named_reader would refuse.
 pub fn parse(bytes: [u8]) -> List<Song> {
   claim if succeeds { result.size > 0 }
 
-  var rows = csv.named_reader(bytes.utf8() else fail Mistake.not_utf8, ',')
-  rows.rename_columns(column_name)
-  if not rows.names.has("title") { fail Mistake.no_title_column }
+  var rows = csv.reader(bytes.utf8() else fail Mistake.not_utf8, ',')
+  if not next_row(edit rows) { fail Mistake.no_title_column }
+  width = rows.row.size
+  title_column = find_column(rows, "title") else fail Mistake.no_title_column
+  id_column = find_column(rows, "workid")
 
   var songs = List<Song>()
-  while rows.next() {
-    if rows.row.all(cell => unicode.trim(cell).is_empty()) { continue }
-    title = unicode.trim(rows.get("title") else panic("every row has the header's columns"))
+  while next_row(edit rows) {
+    if rows.row.size != width {
+      fail csv.ParseError { line: rows.line, kind: :wrong_cell_count }
+    }
+
+    title = unicode.trim(rows.row[title_column])
     if title.is_empty() { fail Mistake.no_title(rows.line) }
-    id = unicode.trim(rows.get("workid") else "")
+    id = if id_column is some(column) { unicode.trim(rows.row[column]) } else { "" }
     songs.push(Song { title, work_id: if id.is_empty() { none } else { WorkId(id) } })
   }
 

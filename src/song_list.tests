@@ -61,6 +61,8 @@ test "a list with a mistake is refused, so that no song is left out unnoticed" {
   expect parse("title,work_id\nRain,\n,W7\n") fails Mistake.no_title(3)
   expect parse("title\nRain, Again\n") fails csv.ParseError { line: 2, .. }
   expect parse("title,Title\nRain,Snow\n") fails csv.ParseError { line: 1, .. }
+  expect parse("title,work_id,Work ID\nRain,W1,W2\n") fails csv.ParseError { line: 1, .. }
+  expect parse("title,work_id\nRain\n") fails csv.ParseError { line: 2, .. }
   expect parse([0xba, 0xbd, 0xb3, 0xaf]) fails Mistake.not_utf8  // 봄날 in EUC-KR
 }
 
