@@ -105,3 +105,8 @@ test "an id can't lead to another address" with Http = serving([]) {
   expect registry().catalog(ids(".. a/../b")) == Catalog {}
   expect Http.sent.size == 2
 }
+
+test "a work whose id has a slash is found"
+    with Http = serving([("/works/2024%2F17", record("2024/17"))]) {
+  expect registry().catalog(ids("2024/17")).works.keys() == ids("2024/17")
+}
