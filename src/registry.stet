@@ -67,6 +67,9 @@ fn Registry.look_up(self, id: WorkId) -> Lookup {
     every servers.get failed e { e.cause is :missing }
   }
 
+  // Only the registry can say that it lacks a work.
+  claim if succeeds { (result is :missing) == (servers.get failed _) }
+
   claim if succeeds and result is :found(work) {
     any json.decode_strict<WorkRecord> returned record {
       record.id == id and record.describes(work)

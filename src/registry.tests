@@ -110,3 +110,19 @@ test "a work whose id has a slash is found"
     with Http = serving([("/works/2024%2F17", record("2024/17"))]) {
   expect registry().catalog(ids("2024/17")).works.keys() == ids("2024/17")
 }
+
+test "the registry is asked for the very id, or the work isn't called missing" (picks: List<u8>) {
+  pieces: [Str] = ["W", "1", "/", ".", "~~", "%", "2e", ";", "?", "#", " ", "\\", "\n", "곡"]
+  id = picks.map(pick => pieces[Int(pick) % pieces.size]).join("")
+  with Http = serving([]) {
+    lookup = registry().look_up(WorkId(id))
+    if Http.sent is [request] {
+      asked =
+        request.url.strip_prefix("https://registry.example/works/") else panic("a work's path")
+      expect asked.percent_decode() == id and not asked.has('/') and lookup == :missing
+    } else {
+      expect Http.sent.is_empty() and lookup is :unreadable(_)
+      expect id.is_empty() or id.replace("%2e", ".").contains(".")
+    }
+  }
+}
