@@ -76,7 +76,8 @@ fn Registry.look_up(self, id: WorkId) -> Lookup {
     }
   }
 
-  address: Url = "/works/{web.path_safe(Str(id))}"
+  address: Url = "/works/{Str(id)}"
+  if not address.is_valid() { return :unreadable("its id can't be put in an address") }
   body = servers.get<json.RawJson>(@api, address) catch error.Error { cause: :missing, .. } {
     return :missing
   }

@@ -102,8 +102,9 @@ test "a registry that fails isn't taken to lack the work" {
 }
 
 test "an id can't lead to another address" with Http = serving([]) {
-  expect registry().catalog(ids(".. a/../b")) == Catalog {}
-  expect Http.sent.size == 2
+  catalog = registry().catalog(ids(".. a/../b"))
+  expect catalog.works.is_empty() and catalog.unreadable.keys() == ids(".. a/../b")
+  expect Http.sent.is_empty()
 }
 
 test "a work whose id has a slash is found"
