@@ -76,6 +76,13 @@ fn Registry.look_up(self, id: WorkId) -> Lookup {
     }
   }
 
+  // A record that can be read is only set aside for being another work's, or for its shares.
+  claim if succeeds {
+    every json.decode_strict<WorkRecord> returned record {
+      (result is :found(_)) == (record.id == id and Ownership.of returned some(_))
+    }
+  }
+
   address: Url = "/works/{Str(id)}"
   if not address.is_valid() { return :unreadable("its id can't be put in an address") }
   body = servers.get<json.RawJson>(@api, address) catch error.Error { cause: :missing, .. } {
