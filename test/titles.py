@@ -2,7 +2,7 @@
 """Compares the works that the built program picks with a slow, plain model, on random titles.
 
 The model is written from NOTES.md. It lists every way to read a title, and uses Python's own Unicode tables.
-The search returns the whole registry, so every rival is there to be noticed.
+Each list is checked twice: with a search that returns the whole registry, and with the demo's, which mustn't hide a rival.
 """
 import collections
 import csv
@@ -15,7 +15,7 @@ import sys
 import unicodedata
 
 sys.path.insert(0, str(pathlib.Path(__file__).parent.parent / "demo"))
-from servers import serving
+from servers import search_key, serving
 
 WORDS = ["I", "Want", "You", "Back", "Live", "봄", "날", "꿈", "はる", "ばる", "Café", "Cafe", "2", "3"]
 BETWEEN = [" ", " ", " ", "", "  ", "\u3000", "-", ", ", "! ", "·", "'", "~"]
@@ -98,11 +98,12 @@ for seed in range(150):
     with open("songs.csv", "w", encoding="utf-8", newline="") as file:
         csv.writer(file).writerows([("title", "work_id"), *songs])
     command = [os.environ["PROGRAM"], "songs.csv", "--date", "2027-02-14", "--countries", "KR", "--uses", "stream"]
-    with serving(works, [license], page_size=3, search_key=lambda title: "") as environment:
-        run = subprocess.run(command, env=environment, stdout=subprocess.PIPE, encoding="utf-8")
-
     expected = [model(works, title, chosen) for title, chosen in songs]
-    assert read_report(run.stdout) == expected, f"seed {seed}: expected {expected}\n{run.stdout}"
+    for key in [lambda title: "", search_key]:
+        with serving(works, [license], page_size=3, search_key=key) as environment:
+            run = subprocess.run(command, env=environment, stdout=subprocess.PIPE, encoding="utf-8")
+        assert read_report(run.stdout) == expected, f"seed {seed}: expected {expected}\n{run.stdout}"
+
     seen.update((bool(chosen), id != "?", bool(rivals)) for (_, chosen), (id, rivals) in zip(songs, expected))
 
 assert len(seen) == 5 and min(seen.values()) > 50, f"some outcomes were hardly tried: {seen}"
