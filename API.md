@@ -10,7 +10,7 @@ It's sent no token. Fields that aren't shown here are ignored.
 ```json
 {"works": [{"id": "W1", "title": "별빛 산책", "other_titles": ["Starlight Walk"], "writers": ["김서연"]}], "next": null}
 ```
-`other_titles` and `writers` are optional. The search should be generous: the program discards what doesn't fit, but it can only notice an ambiguous title among the works that it's shown. So it should include titles that differ in spacing, punctuation or a part in brackets. `TITLE` is sent in Unicode's NFC form.
+`other_titles` and `writers` are optional. The search should be generous: the program discards what doesn't fit, but it can only notice an ambiguous title among the works that it's shown. So it has to look at other titles too, and include those that differ in case, Unicode form, spacing, punctuation or a part in brackets. `TITLE` is sent in Unicode's NFC form.
 
 ### `GET /works/ID`
 ```json

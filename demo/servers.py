@@ -14,13 +14,23 @@ import pathlib
 import subprocess
 import sys
 import threading
+import unicodedata
 import urllib.parse
 
 TOKEN = "placeholder-token"
+HANGUL_PUNCTUATION = unicodedata.normalize("NFKD", "ㅡㅣㆍ\u3164\u115f")  # A dash, a bar, a dot and two blanks.
 
 
 def search_key(title):
-    return "".join(title.partition("(")[0].casefold().split())
+    """Returns the letters and digits before the first bracket. If titles are rivals, one's key begins the other's."""
+    key = ""
+    for character in unicodedata.normalize("NFKD", title).upper().casefold():
+        category = unicodedata.category(character)
+        if category == "Ps" or character in "<«‹≪":
+            break
+        if category in ("Ll", "Lu", "Lo", "Nd") and character not in HANGUL_PUNCTUATION:
+            key += character
+    return key
 
 
 class Handler(http.server.BaseHTTPRequestHandler):
@@ -36,7 +46,7 @@ class Handler(http.server.BaseHTTPRequestHandler):
         query = dict(urllib.parse.parse_qsl(url.query))
         work_id = urllib.parse.unquote(url.path.removeprefix("/works/"))
         if url.path == "/works":
-            self.send_page("works", self.server.by_title[self.server.search_key(query["title"])], query)
+            self.send_page("works", self.server.search(query["title"]), query)
         elif work_id in self.server.by_id:
             self.send(200, self.server.by_id[work_id])
         elif url.path != "/licenses":
@@ -71,14 +81,18 @@ class Server(http.server.ThreadingHTTPServer):
         self.page_size = page_size
         self.search_key = search_key
         self.by_id = {work["id"]: work for work in works}
-        self.by_title = collections.defaultdict(list)
+        self.listings = []
         self.by_owner = collections.defaultdict(list)
         for work in works:
             listing = {key: work[key] for key in ("id", "title", "other_titles", "writers") if key in work}
             for title in [work["title"], *work.get("other_titles", [])]:
-                self.by_title[search_key(title)].append(listing)
+                self.listings.append((search_key(title), listing))
         for license in licenses:
             self.by_owner[license["owner"]].append(license)
+
+    def search(self, title):
+        wanted = self.search_key(title)
+        return [listing for key, listing in self.listings if key.startswith(wanted) or wanted.startswith(key)]
 
 
 @contextlib.contextmanager
