@@ -96,14 +96,17 @@ test "a bad record is set aside, with the reason" {
 }
 
 test "a registry that fails isn't taken to lack the work" {
-  with Http = web.FakeHttp { replies: [each(web.reply(403), web.reply(200, `{"id": "so`))] } {
+  with Http = web.FakeHttp {
+    replies: [each(web.reply(each(400, 403, 422)), web.reply(200, `{"id": "so`))],
+  } {
     expect registry().catalog(ids("song")) fails error.Error { .. }
   }
 }
 
 test "an id can't lead to another address" with Http = serving([]) {
-  catalog = registry().catalog(ids(".. a/../b"))
-  expect catalog.works.is_empty() and catalog.unreadable.keys() == ids(".. a/../b")
+  odd = ids(".. a/../b %2e a/%2e%2e/b %00 \u{0}")
+  catalog = registry().catalog(odd)
+  expect catalog.works.is_empty() and catalog.unreadable.keys() == odd
   expect Http.sent.is_empty()
 }
 
