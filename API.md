@@ -25,7 +25,7 @@ It's sent no token. Fields that aren't shown here are ignored.
 - `kind` is `original`, `arrangement` or `medley`, and `contains` lists the works that this one is directly made from.
 - A `share` is a string with a fraction or a percentage. The shares are of this work itself, and those of the works that it contains are counted separately.
 - `other_titles` and `contact` are optional, but a song is only cleared under a title that's in this record. An unknown id gets a 404 or a 410.
-- `ID` is percent-encoded, so a slash in it is sent as `%2F`. An id that's empty, or has `.` or `..` as a whole part, is never sent, and its songs go to a person.
+- `ID` is percent-encoded, so a slash in it is sent as `%2F`. An id that could lead to another address, such as `..` or `%2e`, is never sent, and its songs go to a person.
 
 ## The agency's licenses, at `LICENSES_URL`
 It's sent `LICENSES_TOKEN` as a bearer token, so the address has to be https, or on the same machine.

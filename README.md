@@ -59,7 +59,7 @@ The proofs start from the options, the list's songs and the servers' answers onc
 - Once its options have been parsed, the program exits with 0 just if all of those are cleared and the report was written.
 
 **The servers**
-- Only a 200 is taken as an answer. If a call fails, other than with a work that the registry doesn't have, there's no report.
+- Only a 200 is taken as an answer. If a call fails, there's no report. The exceptions are a work that the registry says it doesn't have, and one whose id can't be sent.
 - A search and an owner's licenses are read up to the last page, and nothing on a page is dropped.
 - A work keeps the titles, kind, sources and exact shares of its record, and a license grants just what its record does.
 

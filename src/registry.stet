@@ -61,14 +61,23 @@ spec fn WorkRecord.describes(self, work: Work) -> Bool {
     and work.ownership.holds_just(@shares)
 }
 
+// The client won't send a path that a server could take for another, as with the id `..` or `%2e`.
+fn is_unsendable(failure: error.Error) -> Bool {
+  failure.cause is :invalid and failure.source is :app
+}
+
 // A bad record holds up only the songs that need it. A server that fails stops the whole check.
 fn Registry.look_up(self, id: WorkId) -> Lookup {
   claim if succeeds {
-    every servers.get failed e { e.cause is :missing }
+    every servers.get failed e {
+      e.cause is :missing or (is_unsendable(e) and result is :unreadable(_))
+    }
   }
 
   // Only the registry can say that it lacks a work.
-  claim if succeeds { (result is :missing) == (servers.get failed _) }
+  claim if succeeds {
+    (result is :missing) == any servers.get failed e { e.cause is :missing }
+  }
 
   claim if succeeds and result is :found(work) {
     any json.decode_strict<WorkRecord> returned record {
@@ -83,10 +92,10 @@ fn Registry.look_up(self, id: WorkId) -> Lookup {
     }
   }
 
-  address: Url = "/works/{Str(id)}"
-  if not address.is_valid() { return :unreadable("its id can't be put in an address") }
-  body = servers.get<json.RawJson>(@api, address) catch error.Error { cause: :missing, .. } {
-    return :missing
+  body = servers.get<json.RawJson>(@api, "/works/{Str(id)}") catch e {
+    if e.cause is :missing { return :missing }
+    if is_unsendable(e) { return :unreadable("its id can't be put in an address") }
+    fail e
   }
 
   record = json.decode_strict<WorkRecord>(body.text(), ignores_unknown_names: true) catch e {
