@@ -44,5 +44,5 @@ It's sent `LICENSES_TOKEN` as a bearer token, so the address has to be https, or
 - `uses` has any of `stream`, `keep` and `offer`.
 - `countries` can also be `{"world_except": ["US"]}`, with an empty list for the whole world.
 - `from` and `until` are both included. `until` is null for a license that has no end.
-- Every field of a license is required, and no other is allowed, since one that the program doesn't know might be a restriction.
+- Every field of a license is required, and no other is allowed, since one that the program doesn't know might be a restriction. A page can have only `licenses` and `next`.
 - An owner who has granted nothing gets an empty list, and not a 404.

@@ -47,12 +47,12 @@ The proofs start from the options, the list's songs and the servers' answers onc
 
 **Titles**
 - A search picks a work only if it has the planned title, and no other work that was found has a title that could be confused with it. A work that has the title and no such rival is picked.
-- Two titles could be confused just if they have the same letters and digits once some of their parts in brackets are left out. So spacing, punctuation and an added part in brackets never tell two titles apart. Which characters are letters or brackets, and ignoring case and Unicode form, are only tested.
+- Two titles could be confused just if they have the same letters and digits once some of their parts in brackets are left out. So spacing, punctuation and an added part in brackets never tell two titles apart. Which characters count as letters or brackets, and ignoring case and Unicode form, are only tested.
 - A work that was picked, by a search or by a `work_id`, is refused just if its own record doesn't have the planned title, as its main title or another.
 - A song with no work picked goes to a person.
 
 **Owners to ask**
-- For the whole list, an owner is asked about a work, a use and a country just if they have an unlicensed share of that work, it's inside an identified song, and it isn't overclaimed. The day given is the first unlicensed one, and the songs named are just those that wait for it.
+- For the whole list, an owner is asked about a work, a use and a country just if they have an unlicensed share of that work, it's inside an identified song, and it isn't overclaimed. The day given is the first unlicensed one, and the songs named are just those that wait for it. A record that can't be used gives no owners, and the works inside it aren't followed.
 
 **What's checked, and the exit code**
 - Every song that was read is checked for just the uses, countries and days that the options ask for. There's always at least one song, one use and one country.
