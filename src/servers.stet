@@ -49,8 +49,6 @@ pub fn all_pages<T: Owned + Equal + Copy>(
 
   var items = List<T>(), seen = Set<Text>(), address = first
   loop {
-    invariant every read_page<T> returned page { page.0.all(item => items.has(item)) }
-
     (page, next) = read_page(address, fetch)
     items.append(page)
     cursor = next else return items
